@@ -1,0 +1,127 @@
+// The mode tables, which say what each byte of a line means where it stands.
+//
+// The mode depends only on the bytes before it in the line. Both directions step through the same
+// table, so they agree on the mode however those bytes were spelled in the listing.
+import ./dialects { Dialect, Keyword, NumberStyle, Token, byte_marker, page_byte, word_marker }
+import ./trie { Trie }
+
+pub type Mode =
+  | code  // where each line starts
+  | name  // code after a letter, a digit or a point, where a digit doesn't start a number
+  | string
+  | remark       // lasts to the end of the line
+  | items        // after DATA, up to a colon
+  | item_string  // a string among those items
+  | page         // the second byte of a two-byte keyword
+  | byte_value   // the value of a one-byte number
+  | word_low     // the two halves of a two-byte number
+  | word_high
+
+const mode_count = 10
+
+// What a byte is. A keyword or a number of several bytes is known by its last one.
+pub type Role =
+  | character  // stands for itself, whatever follows it
+  | initial    // a character that a keyword starts with
+  | digit      // a character that an embedded number could start with
+  | keyword
+  | page_keyword
+  | byte_number
+  | word_number
+  | opaque  // has no spelling by itself
+
+// All that's needed to convert one dialect, in either direction.
+pub type Tables {
+  pub readonly numbers: NumberStyle,
+  pub readonly trie: Trie,
+  next_modes: [[Mode; 256]; mode_count],
+  roles: [[Role; 256]; mode_count],
+}
+
+const wren_tables = build_tables(:wren)
+const heron_tables = build_tables(:heron)
+const magpie_tables = build_tables(:magpie)
+
+pub fn Tables.of(dialect: Dialect) -> read Tables {
+  match dialect {
+    :wren => wren_tables
+    :heron => heron_tables
+    :magpie => magpie_tables
+  }
+}
+
+pub fn Tables.next_mode(self, mode: Mode, byte: u8) -> Mode { @next_modes[Int(mode)][byte] }
+
+pub fn Tables.role(self, mode: Mode, byte: u8) -> Role { @roles[Int(mode)][byte] }
+
+// Whether a byte can be written as itself. An opening brace can't, since it starts an escape.
+pub fn is_plain(byte: u8) -> Bool { byte is ' '..='~' and byte != '{' }
+
+fn build_tables(dialect: Dialect) -> Tables {
+  keywords = dialect.keywords()
+  var next_modes = [[Mode.code; 256]; mode_count], roles = [[Role.opaque; 256]; mode_count]
+  for mode in Mode.all {
+    for byte in 0..256 {
+      next_modes[Int(mode)][byte] = mode_after(dialect, keywords, mode, u8(byte))
+      roles[Int(mode)][byte] = role_of(dialect, keywords, mode, u8(byte))
+    }
+  }
+
+  Tables { numbers: dialect.numbers, trie: Trie(keywords), next_modes, roles }
+}
+
+fn mode_after(dialect: Dialect, keywords: [Keyword], mode: Mode, byte: u8) -> Mode {
+  match mode {
+    :code | :name => mode_after_code(dialect, keywords, byte)
+    :string => if byte == '"' { :code } else { :string }
+    :remark => :remark
+    :items => if byte == '"' { :item_string } else if byte == ':' { :code } else { :items }
+    :item_string => if byte == '"' { :items } else { :item_string }
+    :word_low => :word_high
+    :page | :byte_value | :word_high => :code
+  }
+}
+
+fn mode_after_code(dialect: Dialect, keywords: [Keyword], byte: u8) -> Mode {
+  if keywords.first_where(keyword => keyword.token == byte) is some(keyword) {
+    if keyword.spelling == dialect.remark_keyword { return :remark }
+    return if dialect.data_keyword() == keyword.spelling[..] { :items } else { :code }
+  }
+
+  match byte {
+    '"' => :string
+    '\'' if dialect.has_apostrophe_remarks() => :remark
+    'A'..='Z' | 'a'..='z' | '0'..='9' | '.' => :name
+    dialects.page_byte if keywords.any(keyword => keyword.token > 0xFF) => :page
+    dialects.byte_marker if dialect.numbers == :packed => :byte_value
+    dialects.word_marker if dialect.numbers != :digits => :word_low
+    else => :code
+  }
+}
+
+fn role_of(dialect: Dialect, keywords: [Keyword], mode: Mode, byte: u8) -> Role {
+  match mode {
+    :code | :name => if has_token(keywords, byte) {
+      :keyword
+    } else if not is_plain(byte) {
+      :opaque
+    } else if keywords.any(keyword => keyword.spelling.bytes.first() == byte) {
+      :initial
+    } else if mode == :code and byte.is_digit() and dialect.numbers != :digits {
+      :digit
+    } else {
+      :character
+    }
+    :string | :remark | :items | :item_string => if is_plain(byte) { :character } else { :opaque }
+    :page => if has_token(keywords, page_token(byte)) { :page_keyword } else { :opaque }
+    :byte_value => :byte_number
+    :word_low => :opaque
+    :word_high => :word_number
+  }
+}
+
+fn page_token(second_byte: u8) -> Token { (Token(page_byte) << 8) | second_byte }
+
+fn has_token(keywords: [Keyword], token: Token) -> Bool {
+  keywords.any(keyword => keyword.token == token)
+}
