@@ -2,7 +2,7 @@
 //
 // The mode depends only on the bytes before it in the line. Both directions step through the same
 // table, so they agree on the mode however those bytes were spelled in the listing.
-import ./dialects { Dialect, Keyword, NumberStyle, Token, byte_marker, page_byte, word_marker }
+import ./dialects { Dialect, Keyword, NumberStyle, Token, max_keyword_size, page_byte }
 import ./trie { Trie }
 
 pub type Mode =
@@ -30,12 +30,17 @@ pub type Role =
   | word_number
   | opaque  // has no spelling by itself
 
+// A keyword's letters are at the end of the array, since a listing is written from right to left.
+pub data Letters { padded: [u8; max_keyword_size], size: LetterCount }
+type LetterCount = u8 where it <= max_keyword_size
+
 // All that's needed to convert one dialect, in either direction.
 pub type Tables {
   pub readonly numbers: NumberStyle,
   pub readonly trie: Trie,
   next_modes: [[Mode; 256]; mode_count],
   roles: [[Role; 256]; mode_count],
+  letters: [[Letters; 256]; 2],  // by a keyword's last byte, with two-byte keywords second
 }
 
 const wren_tables = build_tables(:wren)
@@ -54,6 +59,10 @@ pub fn Tables.next_mode(self, mode: Mode, byte: u8) -> Mode { @next_modes[Int(mo
 
 pub fn Tables.role(self, mode: Mode, byte: u8) -> Role { @roles[Int(mode)][byte] }
 
+pub fn Tables.letters_of(self, is_paged: Bool, last_byte: u8) -> read Letters {
+  @letters[Int(is_paged)][last_byte]
+}
+
 // Whether a byte can be written as itself. An opening brace can't, since it starts an escape.
 pub fn is_plain(byte: u8) -> Bool { byte is ' '..='~' and byte != '{' }
 
@@ -67,7 +76,14 @@ fn build_tables(dialect: Dialect) -> Tables {
     }
   }
 
-  Tables { numbers: dialect.numbers, trie: Trie(keywords), next_modes, roles }
+  var letters = [[Letters { padded: [0; max_keyword_size], size: 0 }; 256]; 2]
+  for keyword in keywords {
+    edit entry = letters[Int(keyword.token > 0xFF)][u8.wrap(keyword.token)]
+    entry.size = u8(keyword.spelling.size)
+    entry.padded[max_keyword_size - keyword.spelling.size..].copy_from(keyword.spelling)
+  }
+
+  Tables { numbers: dialect.numbers, trie: Trie(keywords), next_modes, roles, letters }
 }
 
 fn mode_after(dialect: Dialect, keywords: [Keyword], mode: Mode, byte: u8) -> Mode {
