@@ -1,4 +1,5 @@
 import ./dialects { Dialect }
+import ./model { Part, Parts }
 import ./tokenizer { tokenize }
 
 // Every line that a test lists is also tokenized again.
@@ -64,4 +65,67 @@ test "the widest lines fit" {
 test "every line of two bytes comes back" {
   dialect = each(Dialect.all)
   for pair in 0..=0xFFFF { _ = listed(dialect, u16(pair).le_bytes()) }
+}
+
+test "the model reads an odd line's listing as the same bytes" (dialect: Dialect, parts: Parts) {
+  body = model.body_of(dialect, parts)
+  text = listed(dialect, body)
+  expect model.tokenize(dialect, text) == body
+  expect text.bytes.all(c => c is ' '..='~') and not text.ends_with(" ")
+}
+
+test "a typed line is listed just as it was typed" (dialect: Dialect, parts: Parts) {
+  text = model.typed_text(dialect, parts)
+  body = model.tokenize(dialect, text)
+  if body.size <= max_body_size { expect listed(dialect, body) == text }
+}
+
+test "a character or a keyword is only escaped if it has to be" (dialect: Dialect, parts: Parts) {
+  body = model.body_of(dialect, parts)
+  text = listed(dialect, body)
+  var at = 0
+  while text[at..].find('{') is some(offset) {
+    open = at + offset
+    at = open + model.escape_size(text[open..])
+    inside = text[open + 1..at - 1]
+    if inside[0] is not ('$' | '#' | '=' | ' ') {
+      expect model.tokenize(dialect, text[..open] + inside + text[at..]) != body
+    }
+  }
+}
+
+test "nothing that's put in a string is expanded" (dialect: Dialect, before: Parts, inside: Parts) {
+  head = model.body_of(dialect, before.first_items(12)) + ['"']
+  contents = model.body_of(dialect, inside.first_items(12)).filter(c => c != '"')
+  if model.place_after(dialect, head) == :string {
+    expected = contents.map(c => if c is ' '..='~' and c != '{' {
+      "{Char(c)}"
+    } else {
+      "\{${Int(c).hex(2).upper_ascii()}}"
+    })
+
+    expect listed(dialect, head + contents + ['"']).ends_with("\"{expected.join("")}\"")
+  }
+}
+
+test "every keyword comes back before every other, as a token or spelled out" {
+  dialect = each(Dialect.all)
+  count = dialect.keywords().size
+  for first in 0..count {
+    for second in 0..count {
+      for left in [Part.token(u8(first)), :spelled_start(u8(first), 2)] {
+        for right in [Part.token(u8(second)), :spelled_end(u8(second), 2)] {
+          _ = listed(dialect, model.body_of(dialect, [left, right]))
+        }
+      }
+    }
+  }
+}
+
+test "every short line of digits, markers and their neighbors comes back" {
+  dialect = each(Dialect.heron, :magpie)
+  alphabet: [u8; 8] = ['0', '1', '.', 'A', 0x0E, 0x0F, 0, 1]
+  for choice in 0..8.pow(6) {
+    _ = listed(dialect, List.filled_by(6, at => alphabet[(choice >> (3 * at)) & 7]))
+  }
 }
