@@ -5,9 +5,9 @@
 // left. It writes each piece plainly, asks the tokenizer's own matchers how they'd read it, and
 // turns it into an escape if they'd read anything else.
 import ./dialects { max_keyword_size }
+import ./layout { max_body_size }
 import ./modes { Letters, Mode, Tables }
 import ./numbers { Number, leading_number }
-import ./tokenizer { max_body_size }
 
 // The longest text for one byte is a keyword in braces.
 const max_text_per_byte = max_keyword_size + 2

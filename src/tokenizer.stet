@@ -1,11 +1,10 @@
 // Turns the text of one line, after its number, into the bytes that the machine would store.
 import ./dialects { NumberStyle, Token, byte_marker, word_marker }
+import ./layout { max_body_size }
 import ./mistakes { Mistake, Problem }
 import ./modes { Mode, Tables, is_plain }
 import ./numbers { Number, leading_number }
 
-// A line's length is stored in one byte.
-pub const max_body_size = 255
 pub type BodySize = Int where 0 <= it <= max_body_size
 
 // The spare bytes let a piece be stored whole before its size is looked at.

@@ -1,0 +1,18 @@
+import ./streaming { Converter }
+
+// Converts the input as if it arrived in pieces of these sizes, and then the rest at once.
+pub fn convert_in_pieces<C: Converter>(
+  take converter: C,
+  input: [u8],
+  sizes: [u8] = [],
+) -> List<u8> {
+  var out = List<u8>(), used = 0, arrived = 0
+  for size in sizes {
+    arrived = min(arrived + size, input.size)
+    used += converter.feed(input[used..arrived], edit out)
+  }
+
+  used += converter.feed(input[used..], edit out)
+  converter.finish(input[used..], edit out)
+  out
+}

@@ -1,0 +1,29 @@
+// Runs a conversion a piece at a time, so that memory doesn't grow with the input.
+import io
+
+pub trait Converter {
+  // Converts what it can from the start of the input, and returns how many bytes that was. The
+  // caller passes the rest again, with more after it.
+  feed(edit self, input: [u8], edit out: List<u8>) -> Size
+
+  // Converts what the last `feed` left, once there's no more input.
+  finish(edit self, rest: [u8], edit out: List<u8>)
+}
+
+pub fn convert<C: Converter>(
+  edit converter: C,
+  edit reader: io.Reader,
+  write: fn([u8]) fails io.Error,
+) {
+  var out = List<u8>(), left = 0
+  while reader.fill(left + 1) > left {
+    used = converter.feed(reader.buffered(), edit out)
+    reader.skip(used)
+    left = reader.buffered().size
+    write(out)
+    out.clear()
+  }
+
+  converter.finish(reader.buffered(), edit out)
+  write(out)
+}

@@ -1,0 +1,50 @@
+import ./pieces { convert_in_pieces }
+
+fn listing(file: [u8]) -> Text { convert_in_pieces(ToListing(), file).utf8_lossy() }
+
+const program: [u8] = [
+  0xB1, 0x2D, 'W',
+  0, 10, 5, 0x95, '"', 'H', 'I', '"',
+  1, 0, 0,
+  0xFF, 0xFE, 2, ' ', 0x80,
+  0xFF, 0xFF,
+]
+
+test "a whole program" {
+  expect listing(program) == ".dialect wren\n10 PRINT\"HI\"\n256\n65534  END\n.end\n"
+}
+
+test "bytes after the end are kept" {
+  expect listing(concat([[0xB1, 0x2D, 'H', 0xFF, 0xFF], "GREETINGS TO ADA\n"])) == """
+    .dialect heron
+    .end
+    ; note: there are bytes after the end of the program
+    .bytes 47 52 45 45 54 49 4E 47 53 20 54 4F 20 41 44 41  ; |GREETINGS TO ADA|
+    .bytes 0A                                               ; |.|
+
+    """
+}
+
+test "a file that's cut short" {
+  expect listing(program[..9]) == """
+    .dialect wren
+    .cut
+    ; note: the file stops in this line: 10 PRINT"H
+    .bytes 00 0A 05 95 22 48                                ; |...."H|
+
+    """
+  expect listing(program[..11])
+    == ".dialect wren\n10 PRINT\"HI\"\n.cut\n; note: the file stops before its end marker\n"
+}
+
+test "a file that isn't a program" {
+  header = ".dialect none\n; note: the file doesn't start with any dialect's signature\n"
+  expect listing([]) == header
+  expect listing([0xB1, 0x2D]) == header + ".bytes B1 2D".pad_end(56) + "; |.-|\n"
+  expect listing([0xB1, 0x2D, 'X']) == header + ".bytes B1 2D 58".pad_end(56) + "; |.-X|\n"
+}
+
+test "it doesn't matter how the input arrives" {
+  file = (program + List.filled(40, u8('x')))[..each(0..program.size + 40)]
+  expect convert_in_pieces(ToListing(), file, List.filled(file.size, u8(1))) == listing(file).bytes
+}
