@@ -1,12 +1,15 @@
 // The command line: it opens the input and the output, and streams one into the other.
 import cli
 import io
+import ./from_listing { FromListing }
+import ./mistakes { BadListing }
 import ./streaming { Converter }
 import ./to_listing { ToListing }
 
 // Turns tokenized programs into listings, and listings back into the same bytes.
 type Command =
-  | list(file: cli.FileOrDash?, Options)  // write a program file's listing
+  | list(file: cli.FileOrDash?, Options)      // write a program file's listing
+  | tokenize(file: cli.FileOrDash?, Options)  // write a listing's program file
 
 data Options {
   out: cli.File?,  // write to this file, all or nothing, and not to standard output
@@ -29,6 +32,7 @@ fn convert<C: Converter>(take converter: C, input: Path?, output: Path?) {
 fn run(command: Command) {
   match command {
     :list(file, options) => convert(ToListing(), file?.path(), options.out?.path())
+    :tokenize(file, options) => convert(FromListing(), file?.path(), options.out?.path())
   }
 }
 
@@ -36,6 +40,8 @@ fn main() -> u8 {
   command = cli.read<Command>("relist") catch e { return cli.report(e) }
   run(command) catch e {
     return match e {
+      BadListing(bad) =>
+        io.report(1, "relist: line {bad.line}, column {bad.column}: {bad.problem.message}")
       OutputIsInput(_) => io.report(2, "relist: the output would replace the input")
       io.Error(error) => io.report(2, "relist: {error}")
     }

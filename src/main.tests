@@ -21,6 +21,22 @@ test "list reads a file or standard input, and prints or saves" with scenarios {
   })
 }
 
+test "tokenize gives the file back" with scenarios {
+  with_tool(() => {
+    expect run_command("tokenize -o out", input: listing) == CommandResult {}
+    expect read_file_bytes("out") == program
+  })
+}
+
+test "a mistake in a listing exits with 1, and leaves the output as it was" with scenarios {
+  with_tool(() => {
+    stderr = "relist: line 2, column 10: this escape has no closing brace\n"
+    expect run_command("tokenize -o hi.prg", input: ".dialect wren\n10 PRINT \{\n.end\n")
+      == CommandResult { exit_code: 1, stderr }
+    expect read_file_bytes("hi.prg") == program
+  })
+}
+
 test "wrong arguments exit with 2" with scenarios {
   with_tool(() => {
     expect run_command("list x")
@@ -36,7 +52,8 @@ test "wrong arguments exit with 2" with scenarios {
 test "whatever fails, the output is the old file or the new one" with scenarios {
   with_tool(() => {
     write_file("out", "old")
-    check_all_or_nothing("list hi.prg -o out")
+    write_file("hi.lst", listing)
+    check_all_or_nothing(each("list hi.prg -o out", "tokenize hi.lst -o out"))
   })
 }
 

@@ -2,12 +2,14 @@
 import io
 
 pub trait Converter {
+  type Failure
+
   // Converts what it can from the start of the input, and returns how many bytes that was. The
   // caller passes the rest again, with more after it.
-  feed(edit self, input: [u8], edit out: List<u8>) -> Size
+  feed(edit self, input: [u8], edit out: List<u8>) -> Size fails Self.Failure
 
   // Converts what the last `feed` left, once there's no more input.
-  finish(edit self, rest: [u8], edit out: List<u8>)
+  finish(edit self, rest: [u8], edit out: List<u8>) fails Self.Failure
 }
 
 pub fn convert<C: Converter>(

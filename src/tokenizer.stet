@@ -86,9 +86,9 @@ fn escape(tables: Tables, text: [u8]) -> Piece fails Problem {
   (inside, some(_)) = text[1..].cut('}') else fail Problem.unclosed_escape
   text_size = inside.size + 2
   match inside {
-    ['$', _, _] => {
-      byte = inside[1..].parse_digits(16) else fail Problem.unknown_escape
-      Piece { bytes: u64(byte), size: 1, text_size }
+    ['$', ..] => {
+      byte = hex_byte(inside[1..]) else fail Problem.unknown_escape
+      Piece { bytes: byte, size: 1, text_size }
     }
     ['#', ..] => {
       value = u8.of(escaped_number(inside[1..])) else fail Problem.number_too_large
@@ -112,4 +112,9 @@ fn escaped_number(digits: [u8]) -> u16 fails Problem {
   if digits.is_empty() or not digits.all(c => c.is_digit()) { fail Problem.unknown_escape }
   value = digits.parse_digits_max(10, 0xFFFF) else fail Problem.number_too_large
   u16(value)
+}
+
+pub fn hex_byte(digits: [u8]) -> u8? {
+  [high, low] = digits else return none
+  u8(16 * (try high.to_digit(16)) + (try low.to_digit(16)))
 }

@@ -7,3 +7,4 @@ printf '.dialect wren\n10 PRINT"HI"\n.end\n' > expected
 "$PROGRAM" list hi.prg -o hi.lst
 cmp expected hi.lst
 cat hi.prg | "$PROGRAM" list | cmp expected -
+"$PROGRAM" tokenize < hi.lst | cmp hi.prg -

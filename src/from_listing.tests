@@ -1,0 +1,74 @@
+import ./pieces { convert_in_pieces }
+
+// Reads the listing whole and then in small pieces, which has to make no difference.
+fn restored(listing: [u8]) -> List<u8> {
+  file = convert_in_pieces(FromListing(), listing)
+  expect convert_in_pieces(FromListing(), listing, List.filled(listing.size, u8(1))) == file
+  file
+}
+
+const empty_program: [u8] = [0xB1, 0x2D, 'W', 0xFF, 0xFF]
+
+test "each kind of line" {
+  expect restored(".dialect heron\n1 PRINT 2\n256\n65534  \n.end\n.bytes 00 fF ; |;.|\n") == [
+    0xB1, 0x2D, 'H',
+    0, 1, 4, 0x80, ' ', 0x0F, 2,
+    1, 0, 0,
+    0xFF, 0xFE, 1, ' ',
+    0xFF, 0xFF,
+    0, 0xFF,
+  ]
+  expect restored(".dialect magpie\n.cut\n.bytes 01\n") == [0xB1, 0x2D, 'M', 1]
+  expect restored(".dialect none\n").is_empty()
+}
+
+test "a semicolon in a program line isn't a comment" {
+  expect restored(".dialect wren\n1 A;B\n.cut") == [0xB1, 0x2D, 'W', 0, 1, 3, 'A', ';', 'B']
+}
+
+test "what an editor may add is ignored" {
+  expect restored("\u{FEFF}; é\r\n.dialect\twren \r\n\r\n  \n.end ; done") == empty_program
+  expect restored(".dialect wren\r\n1 A\r\n.cut\r\n") == [0xB1, 0x2D, 'W', 0, 1, 1, 'A']
+}
+
+test "a comment can be of any length" {
+  comment = ";" + "1 A".repeat(3000)
+  expect restored("\u{FEFF}{comment}\n.dialect wren\n{comment}\n.end\n{comment}") == empty_program
+}
+
+fn mistake_in(listing: [u8]) -> (Int, Int, Problem)? {
+  _ = restored(listing) catch bad { return (bad.line, bad.column, bad.problem) }
+  none
+}
+
+test mistake_in {
+  ""                             => (1, 1, :no_dialect)
+  "10 END"                       => (1, 1, :no_dialect)
+  ".end"                         => (1, 1, :no_dialect)
+  ".dialect emu"                 => (1, 1, :unknown_dialect)
+  ".dialect wren\n.dialect wren" => (2, 1, :second_dialect)
+  ".dialect wren\n10 END\n"      => (3, 1, :no_end)
+  ".dialect wren\n65535 END"     => (2, 1, :bad_line_number)
+  ".dialect wren\n10END"         => (2, 1, :bad_line_number)
+  ".dialect wren\n 10 END"       => (2, 1, :unknown_line)
+  ".dialect wren\n.end 1"        => (2, 1, :unknown_line)
+  ".dialect wren\n10 A\rB"       => (2, 5, :unprintable)
+  ".dialect wren\n.bytes 00"     => (2, 1, :bytes_before_end)
+  ".dialect wren\n.end\n10 END"  => (3, 1, :line_after_end)
+  ".dialect wren\n.cut\n.end"    => (3, 1, :line_after_end)
+  ".dialect none\n.bytes 0"      => (2, 1, :bad_hex)
+  ".dialect none\n.bytes +1"     => (2, 1, :bad_hex)
+  ".dialect none\n.bytes 0011"   => (2, 1, :bad_hex)
+}
+
+test "a line that's too long is refused before its end arrives" {
+  var reader = FromListing(), out = List<u8>()
+  expect reader.feed(".dialect wren\n1 " + "A".repeat(4095), edit out) fails BadListing {
+    line: 2,
+    problem: :line_too_long,
+    ..,
+  }
+
+  expect mistake_in(".dialect none\n.bytes{" 00".repeat(1364)}\n") == (2, 4097, :line_too_long)
+  expect restored(".dialect none\n.bytes {" 00".repeat(1363)}\n").size == 1363
+}
