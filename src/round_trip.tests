@@ -1,0 +1,51 @@
+// Whole files, through both conversions.
+import ./dialects { Dialect }
+import ./from_listing { FromListing }
+import ./model { Parts }
+import ./pieces { convert_in_pieces }
+import ./to_listing { ToListing }
+
+fn expect_round_trip(file: [u8], sizes: [u8] = []) {
+  listing = convert_in_pieces(ToListing(), file, sizes)
+  expect listing == convert_in_pieces(ToListing(), file)
+  expect listing.all(c => c is ' '..='~' | '\n')
+  expect convert_in_pieces(FromListing(), listing, sizes) == file
+}
+
+fn program(dialect: Dialect, lines: [(u16, Parts)]) -> List<u8> {
+  var file = concat([dialect.signature])
+  for (number, parts) in lines {
+    body = model.body_of(dialect, parts)
+    file.put_be16(number)
+    file.push(u8(body.size))
+    file.extend(body)
+  }
+
+  file + [0xFF, 0xFF]
+}
+
+test "any bytes come back" (dialect: Dialect?, bytes: List<u8>, sizes: List<u8>) {
+  signature = if dialect is some(known) { concat([known.signature]) } else { List<u8>() }
+  expect_round_trip(signature + bytes, sizes)
+}
+
+test "an odd program comes back, with bytes added or cut off" (
+  dialect: Dialect,
+  lines: List<(u16, Parts)>,
+  added: List<u8>,
+  cut: u8,
+  sizes: List<u8>,
+) {
+  file = program(dialect, lines)
+  expect_round_trip(file + added, sizes)
+  expect_round_trip(file.first_items(max(file.size - cut, 0)), sizes)
+}
+
+test "a full line of any one byte comes back, even if it's cut short" {
+  dialect = each(Dialect.all)
+  for byte in 0..256 {
+    file = concat([dialect.signature, [0xFF, 0xFE, 255], List.filled(255, u8(byte))])
+    expect_round_trip(file)
+    expect_round_trip(file[..file.size - 1])
+  }
+}
