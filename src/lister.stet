@@ -15,7 +15,12 @@ pub const max_text_size = max_body_size * max_text_per_byte
 
 // Working space for one line at a time. The text so far is `text[start..]`.
 pub type Lister {
-  modes: [Mode; max_body_size] = [:code; max_body_size],
+  pub readonly modes: [Mode; max_body_size] = [:code; max_body_size],
+  pub readonly final_mode: Mode = :code,
+
+  // How many pieces were escaped because their plain text would be tokenized differently.
+  pub readonly untypable_pieces: Int = 0,
+  pub readonly has_hex_escapes: Bool = false,
   text: [u8; max_text_size] = [0; max_text_size],
   start: TextPosition = max_text_size,
 }
@@ -36,6 +41,9 @@ pub fn Lister.list(edit self, tables: Tables, body: [u8]) {
     mode = tables.next_mode(mode, byte)
   }
 
+  @final_mode = mode
+  @untypable_pieces = 0
+  @has_hex_escapes = false
   @start = max_text_size
   var end = body.size
   while end > 0 { end -= @write_last_piece(tables, body[..end]) }
@@ -55,12 +63,12 @@ inline fn Lister.write_last_piece(edit self, tables: Tables, bytes: [u8]) -> Int
     }
     :initial => {
       @write(byte)
-      if tables.trie.longest_match(@line_text()) is not none { @enclose(1) }
+      if tables.trie.longest_match(@line_text()) is not none { @escape_untypable(1) }
       1
     }
     :digit => {
       @write(byte)
-      if leading_number(@line_text()) is not none { @enclose(1) }
+      if leading_number(@line_text()) is not none { @escape_untypable(1) }
       1
     }
     :keyword => {
@@ -77,6 +85,7 @@ inline fn Lister.write_last_piece(edit self, tables: Tables, bytes: [u8]) -> Int
     }
     :word_number => @write_word(tables, bytes)
     :opaque => {
+      @has_hex_escapes = true
       @write_all(['{', '$', hex_digit(byte >> 4), hex_digit(byte & 15), '}'])
       1
     }
@@ -86,7 +95,9 @@ inline fn Lister.write_last_piece(edit self, tables: Tables, bytes: [u8]) -> Int
 inline fn Lister.write_keyword(edit self, tables: Tables, letters: Letters) {
   @text[@start - max_keyword_size..@start].copy_from(letters.padded)
   @start -= letters.size
-  if tables.trie.longest_match(@line_text())?.size != Int(letters.size) { @enclose(letters.size) }
+  if tables.trie.longest_match(@line_text())?.size != Int(letters.size) {
+    @escape_untypable(letters.size)
+  }
 }
 
 // Writes the two-byte number that the bytes end with, and returns how many of them that took.
@@ -129,9 +140,15 @@ inline fn Lister.write_plain_number(edit self, value: u16, at: Int) -> Bool {
 }
 
 fn Lister.write_number_escape(edit self, kind: u8, value: u16) {
+  @untypable_pieces += 1
   @write('}')
   @write_digits(value)
   @write_all(['{', kind])
+}
+
+fn Lister.escape_untypable(edit self, size: Int) {
+  @untypable_pieces += 1
+  @enclose(size)
 }
 
 // Puts braces around the characters that were written last.

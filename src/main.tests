@@ -3,7 +3,13 @@ import server/scenarios { CommandResult, check_all_or_nothing, read_file, read_f
 import server/scenarios { run_command, start_command, write_file }
 
 const program: [u8] = [0xB1, 0x2D, 'W', 0, 10, 5, 0x95, '"', 0x95, 'I', '"', 0xFF, 0xFF]
-const listing = ".dialect wren\n10 PRINT\"\{$95}I\"\n.end\n"
+const listing = """
+  .dialect wren
+  10 PRINT"\{$95}I"
+  ; note on line 10: a keyword's byte is in a string, a remark or DATA, and wasn't expanded
+  .end
+
+  """
 
 fn with_tool(scene: fn()) {
   scenarios.run(main, autostart: false, () => {

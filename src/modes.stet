@@ -34,6 +34,8 @@ pub type Role =
 pub data Letters { padded: [u8; max_keyword_size], size: LetterCount }
 type LetterCount = u8 where it <= max_keyword_size
 
+pub fn Letters.text(self) -> [u8] { @padded[max_keyword_size - @size..] }
+
 // All that's needed to convert one dialect, in either direction.
 pub type Tables {
   pub readonly numbers: NumberStyle,

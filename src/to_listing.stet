@@ -4,14 +4,15 @@ import ./layout { end_marker, line_header_size }
 import ./lister { Lister, hex_digit }
 import ./modes { Tables }
 import ./streaming { Converter }
+import ./tricks
 
 const bytes_per_row = 16
 
 type Stage = signature | lines(Dialect) | just_ended | raw_bytes
 
-pub type ToListing { stage: Stage = :signature, lister: Lister }
+pub type ToListing { stage: Stage = :signature, lister: Lister, last_number: u16? }
 
-pub fn ToListing.new() -> ToListing { ToListing { lister: Lister() } }
+pub fn ToListing.new() -> ToListing { ToListing { lister: Lister(), last_number: none } }
 
 pub ToListing is Converter {
   fn feed(edit self, input: [u8], edit out: List<u8>) -> Size {
@@ -75,7 +76,14 @@ fn ToListing.list_lines(edit self, dialect: Dialect, input: [u8], edit out: List
     length = input.get(used + 2) else break
     end = used + line_header_size + length
     if end > input.size { break }
-    @list_line(tables, number, input[used + line_header_size..end], edit out)
+    body = input[used + line_header_size..end]
+    @list_line(tables, number, body, edit out)
+    tricks.write_notes(tables, @lister, number, body, edit out)
+    if @last_number is some(last) and number <= last {
+      tricks.write_note(number, "its number isn't above that of the line before", edit out)
+    }
+
+    @last_number = number
     used = end
   }
 

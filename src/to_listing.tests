@@ -14,6 +14,23 @@ test "a whole program" {
   expect listing(program) == ".dialect wren\n10 PRINT\"HI\"\n256\n65534  END\n.end\n"
 }
 
+test "notes follow their line" {
+  expect listing([0xB1, 0x2D, 'W', 0, 0, 1, 7, 0, 9, 0, 0, 9, 0, 0, 1, 0, 0, 2, 0, 0xFF, 0xFF])
+    == """
+      .dialect wren
+      0 \{$07}
+      ; note on line 0: control codes could hide or change what's on the screen
+      9
+      9
+      ; note on line 9: its number isn't above that of the line before
+      1
+      ; note on line 1: its number isn't above that of the line before
+      2
+      .end
+
+      """
+}
+
 test "bytes after the end are kept" {
   expect listing(concat([[0xB1, 0x2D, 'H', 0xFF, 0xFF], "GREETINGS TO ADA\n"])) == """
     .dialect heron

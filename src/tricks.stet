@@ -1,0 +1,96 @@
+// Writes a note for each trick in a line. Notes are comments, so they don't affect the round trip.
+import ./lister { Lister, shown_number }
+import ./modes { Mode, Tables }
+
+const backspace = 0x08
+
+// The tricks that one byte can play. A line gets one note for each kind that it has.
+table Trick       | note: Str {
+  backspace       | "backspaces hide text, so the screen shows "
+  control_code    | "control codes could hide or change what's on the screen"
+  keyword_in_text | "a keyword's byte is in a string, a remark or DATA, and wasn't expanded"
+  unknown_keyword | "a byte in the code isn't any keyword"
+}
+
+// `lister` has to have just listed this body.
+pub fn write_notes(tables: Tables, lister: Lister, number: u16, body: [u8], edit out: List<u8>) {
+  // Every trick shows up as an escape, and most lines have none.
+  if not lister.has_hex_escapes and lister.untypable_pieces == 0 { return }
+
+  modes = lister.modes[..body.size]
+  var found = [false; Trick.all.size], false_numbers = 0
+  for at, byte in body {
+    role = tables.role(modes[at], byte)
+    if role == :opaque and trick_of(tables, modes[at], byte) is some(trick) {
+      found[Int(trick)] = true
+    } else if role == :word_number and tables.numbers == :shadowed {
+      value = body.load_le16(at - 1)
+      if shown_number(body[..at - 2], modes[..at - 2]) is some(shown) and shown.value != value {
+        write_note(number, "a number is shown as {shown.value}, but its value is {value}", edit out)
+        false_numbers += 1
+      }
+    }
+  }
+
+  for trick in Trick.all {
+    if not found[Int(trick)] { continue }
+    detail = if trick == :backspace { "|{screen_text(tables, number, body, modes)}|" } else { "" }
+    write_note(number, trick.note + detail, edit out)
+  }
+
+  if lister.final_mode is :page | :byte_value | :word_low | :word_high {
+    write_note(number, "it ends partway through a keyword or a number", edit out)
+  }
+
+  if lister.untypable_pieces > false_numbers {
+    write_note(number, "typing it in would store different bytes", edit out)
+  }
+}
+
+pub fn write_note(number: u16, note: Str, edit out: List<u8>) {
+  out.extend("; note on line ")
+  out.extend_number(number, 10)
+  out.extend(": ")
+  out.extend(note)
+  out.push('\n')
+}
+
+// Says what a byte that has no spelling is up to. In text, one above 127 may just be a graphic.
+fn trick_of(tables: Tables, mode: Mode, byte: u8) -> Trick? {
+  if mode == :page { return :unknown_keyword }
+  if mode == :word_low or starts_longer_piece(tables, mode, byte) { return none }
+  if byte == backspace { return :backspace }
+  if byte < ' ' or byte == 0x7F { return :control_code }
+  if byte < 0x80 { return none }
+  if mode is :code | :name { return :unknown_keyword }
+  is_keyword = tables.role(:code, byte) == :keyword or tables.next_mode(:code, byte) == :page
+  if is_keyword { :keyword_in_text } else { none }
+}
+
+fn starts_longer_piece(tables: Tables, mode: Mode, byte: u8) -> Bool {
+  tables.next_mode(mode, byte) is :page | :byte_value | :word_low
+}
+
+// What the machine's own LIST leaves on the screen, where a backspace rubs out the character before
+// it, even in the line's number. A byte that isn't a character is shown as `?`.
+fn screen_text(tables: Tables, number: u16, body: [u8], modes: [Mode]) -> Text {
+  var screen = concat(["{number} "])
+  for at, byte in body {
+    mode = modes[at]
+    match tables.role(mode, byte) {
+      :character | :initial | :digit => screen.push(byte)
+      :keyword | :page_keyword => screen.extend(tables.letters_of(mode == :page, byte).text())
+      :byte_number => screen.extend_number(byte, 10)
+      :word_number => if tables.numbers == :packed {
+        screen.extend_number(body.load_le16(at - 1), 10)
+      }
+      :opaque => if trick_of(tables, mode, byte) == :backspace {
+        screen.pop()
+      } else if mode != :word_low and not starts_longer_piece(tables, mode, byte) {
+        screen.push(if byte == '{' { byte } else { '?' })
+      }
+    }
+  }
+
+  screen.utf8_lossy()
+}
