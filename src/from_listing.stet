@@ -24,6 +24,9 @@ pub fn FromListing.new() -> FromListing { FromListing { body: [0; layout.max_bod
 
 pub FromListing is Converter {
   fn feed(edit self, input: [u8], edit out: List<u8>) -> Size fails BadListing {
+    // At most one line is ever held over.
+    claim if succeeds { 0 <= input.size - result <= max_line_size }
+
     var used: Size = 0
     while input[used..].find('\n') is some(size) {
       @read_line(input[used..used + size], edit out)

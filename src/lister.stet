@@ -7,7 +7,7 @@
 import ./dialects { max_keyword_size }
 import ./layout { max_body_size }
 import ./modes { Letters, Mode, Tables }
-import ./numbers { Number, leading_number }
+import ./numbers { Number, leading_number, max_digits }
 
 // The longest text for one byte is a keyword in braces.
 const max_text_per_byte = max_keyword_size + 2
@@ -34,9 +34,13 @@ pub fn Lister.line_text(self) -> [u8] { @text[@start..] }
 
 pub fn Lister.list(edit self, tables: Tables, body: [u8]) {
   require body.size <= max_body_size
+  claim never allocates
+  claim are_possible(@modes[..body.size])
 
   var mode = Mode.code
   for at, byte in body {
+    invariant mode.depth() <= at and are_possible(@modes[..at])
+
     @modes[at] = mode
     mode = tables.next_mode(mode, byte)
   }
@@ -46,11 +50,29 @@ pub fn Lister.list(edit self, tables: Tables, body: [u8]) {
   @has_hex_escapes = false
   @start = max_text_size
   var end = body.size
-  while end > 0 { end -= @write_last_piece(tables, body[..end]) }
+  while end > 0 {
+    invariant 0 <= end <= body.size and @start >= max_text_per_byte * end
+
+    end -= @write_last_piece(tables, body[..end])
+  }
+}
+
+// No keyword or number starts before the line does.
+pub spec fn are_possible(modes: [Mode]) -> Bool {
+  every at in 0..modes.size { modes[at].depth() <= at }
 }
 
 // Writes the character, keyword or number that the bytes end with, and returns its size in bytes.
 inline fn Lister.write_last_piece(edit self, tables: Tables, bytes: [u8]) -> Int {
+  proved require 1 <= bytes.size <= max_body_size and @start >= max_text_per_byte * bytes.size
+  proved require are_possible(@modes[..bytes.size])
+  claim 1 <= result <= bytes.size and @start >= old @start - max_text_per_byte * result
+
+  // A byte in a string, a remark or DATA is written by itself, and in hex if it's above 127.
+  claim if @modes[bytes.size - 1].is_text() {
+    result == 1 and is_unexpanded(bytes[bytes.size - 1], @text[@start..old @start])
+  }
+
   at = bytes.size - 1
   byte = bytes[at]
   match tables.role(@modes[at], byte) {
@@ -89,6 +111,14 @@ inline fn Lister.write_last_piece(edit self, tables: Tables, bytes: [u8]) -> Int
       @write_all(['{', '$', hex_digit(byte >> 4), hex_digit(byte & 15), '}'])
       1
     }
+  }
+}
+
+spec fn is_unexpanded(byte: u8, text: [u8]) -> Bool {
+  match text {
+    [c] | ['{', c, '}'] => c == byte and byte < 0x80
+    ['{', '$', high, low, '}'] => high.to_digit(16) == byte / 16 and low.to_digit(16) == byte % 16
+    else => false
   }
 }
 
@@ -161,7 +191,7 @@ fn Lister.enclose(edit self, size: Int) {
 
 inline fn Lister.write_digits(edit self, value: u16) {
   var rest = value
-  loop {
+  for _ in 0..max_digits {
     @write('0' + u8(rest % 10))
     rest /= 10
     if rest == 0 { break }

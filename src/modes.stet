@@ -2,6 +2,7 @@
 //
 // The mode depends only on the bytes before it in the line. Both directions step through the same
 // table, so they agree on the mode however those bytes were spelled in the listing.
+import arrays
 import ./dialects { Dialect, Keyword, NumberStyle, Token, max_keyword_size, page_byte }
 import ./trie { Trie }
 
@@ -18,6 +19,17 @@ pub type Mode =
   | word_high
 
 const mode_count = 10
+
+pub fn Mode.is_text(self) -> Bool { self is :string | :remark | :items | :item_string }
+
+// How many bytes of a keyword or a number have already gone by.
+pub fn Mode.depth(self) -> Size {
+  match self {
+    :page | :byte_value | :word_low => 1
+    :word_high => 2
+    else => 0
+  }
+}
 
 // What a byte is. A keyword or a number of several bytes is known by its last one.
 pub type Role =
@@ -43,6 +55,21 @@ pub type Tables {
   next_modes: [[Mode; 256]; mode_count],
   roles: [[Role; 256]; mode_count],
   letters: [[Letters; 256]; 2],  // by a keyword's last byte, with two-byte keywords second
+}
+  claim every mode: Mode {
+    every byte: u8 {
+      is_sound(mode, byte, @roles[Int(mode)][byte], @next_modes[Int(mode)][byte])
+    }
+  }
+
+// What the lister relies on, of each entry in the tables.
+spec fn is_sound(mode: Mode, byte: u8, role: Role, next: Mode) -> Bool {
+  (if mode.is_text() {
+    role == if is_plain(byte) { :character } else { :opaque }
+  })
+    and (if role is :page_keyword | :byte_number { mode.depth() == 1 })
+    and (if role == :word_number { mode.depth() == 2 })
+    and next.depth() <= mode.depth() + 1
 }
 
 const wren_tables = build_tables(:wren)
@@ -70,13 +97,8 @@ pub fn is_plain(byte: u8) -> Bool { byte is ' '..='~' and byte != '{' }
 
 fn build_tables(dialect: Dialect) -> Tables {
   keywords = dialect.keywords()
-  var next_modes = [[Mode.code; 256]; mode_count], roles = [[Role.opaque; 256]; mode_count]
-  for mode in Mode.all {
-    for byte in 0..256 {
-      next_modes[Int(mode)][byte] = mode_after(dialect, keywords, mode, u8(byte))
-      roles[Int(mode)][byte] = role_of(dialect, keywords, mode, u8(byte))
-    }
-  }
+  next_modes = tabulate((mode, byte) => mode_after(dialect, keywords, mode, byte))
+  roles = tabulate((mode, byte) => role_of(dialect, keywords, mode, byte))
 
   var letters = [[Letters { padded: [0; max_keyword_size], size: 0 }; 256]; 2]
   for keyword in keywords {
@@ -86,6 +108,10 @@ fn build_tables(dialect: Dialect) -> Tables {
   }
 
   Tables { numbers: dialect.numbers, trie: Trie(keywords), next_modes, roles, letters }
+}
+
+inline fn tabulate<T: Plain>(entry: fn(Mode, u8) -> T) -> [[T; 256]; mode_count] {
+  arrays.filled_by(mode => arrays.filled_by(byte => entry(Mode.all[mode], u8(byte))))
 }
 
 fn mode_after(dialect: Dialect, keywords: [Keyword], mode: Mode, byte: u8) -> Mode {

@@ -16,6 +16,9 @@ pub fn ToListing.new() -> ToListing { ToListing { lister: Lister(), last_number:
 
 pub ToListing is Converter {
   fn feed(edit self, input: [u8], edit out: List<u8>) -> Size {
+    // Less than one line is ever held over.
+    claim 0 <= input.size - result < line_header_size + layout.max_body_size
+
     var used: Size = 0
     if @stage == :signature and input.size >= signature_size {
       used = @list_signature(input, edit out)

@@ -16,6 +16,8 @@ type PieceSize = Int where 1 <= it <= 8
 
 // Writes the line's bytes at the start of `body`, and returns how many there are.
 pub fn tokenize(tables: Tables, text: [u8], edit body: BodyBuffer) -> BodySize fails Mistake {
+  claim never allocates
+
   var mode = Mode.code
   var at: Size = 0, size: BodySize = 0
   while at < text.size {
