@@ -84,6 +84,10 @@ pub fn Dialect.data_keyword(self) -> Str? {
   if self == :magpie { none } else { "DATA" }
 }
 
+// This runs as the program is built, so a keyword that doesn't fit stops the build.
 fn numbered(first: Token, spellings: [Str]) -> List<Keyword> {
-  List.filled_by(spellings.size, i => Keyword { spelling: spellings[i], token: Token(first + i) })
+  List.filled_by(spellings.size, i => Keyword {
+    spelling: Spelling.of(spellings[i]) else panic("a keyword is too short or too long"),
+    token: Token.of(first + i) else panic("there are too many keywords"),
+  })
 }

@@ -132,6 +132,8 @@ inline fn Lister.write_keyword(edit self, tables: Tables, letters: Letters) {
 
 // Writes the two-byte number that the bytes end with, and returns how many of them that took.
 fn Lister.write_word(edit self, tables: Tables, bytes: [u8]) -> Int {
+  proved require 3 <= bytes.size <= max_body_size and @start >= max_text_per_byte
+
   marker_at = bytes.size - 3
   value = bytes.load_le16(marker_at + 1)
   if tables.numbers == :packed {
@@ -149,6 +151,7 @@ fn Lister.write_word(edit self, tables: Tables, bytes: [u8]) -> Int {
 // Finds the number in digits that the bytes end with, unless those digits are part of a name.
 pub fn shown_number(bytes: [u8], modes: [Mode]) -> Number? {
   require modes.size == bytes.size
+  claim if result is some(number) { number.size <= bytes.size }
 
   var first = bytes.size
   while first > 0 and bytes[first - 1].is_digit() {
@@ -170,19 +173,25 @@ inline fn Lister.write_plain_number(edit self, value: u16, at: Int) -> Bool {
 }
 
 fn Lister.write_number_escape(edit self, kind: u8, value: u16) {
+  proved require @start >= max_digits + 3
+
   @untypable_pieces += 1
   @write('}')
   @write_digits(value)
   @write_all(['{', kind])
 }
 
-fn Lister.escape_untypable(edit self, size: Int) {
+fn Lister.escape_untypable(edit self, size: Size) {
+  proved require 2 <= @start <= max_text_size - size
+
   @untypable_pieces += 1
   @enclose(size)
 }
 
 // Puts braces around the characters that were written last.
-fn Lister.enclose(edit self, size: Int) {
+fn Lister.enclose(edit self, size: Size) {
+  proved require 2 <= @start <= max_text_size - size
+
   @text.copy_items(@start, @start - 1, size)
   @text[@start - 1 + size] = '}'
   @start -= 1

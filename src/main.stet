@@ -1,4 +1,6 @@
 // The command line: it opens the input and the output, and streams one into the other.
+must only panic explicitly
+
 import cli
 import io
 import ./from_listing { FromListing }

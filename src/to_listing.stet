@@ -1,6 +1,6 @@
 // Turns a program file into a listing. No input is refused: what isn't a line is listed in hex.
 import ./dialects { Dialect, signature_size }
-import ./layout { end_marker, line_header_size }
+import ./layout { end_marker, line_header_size, max_body_size }
 import ./lister { Lister, hex_digit }
 import ./modes { Tables }
 import ./streaming { Converter }
@@ -17,7 +17,7 @@ pub fn ToListing.new() -> ToListing { ToListing { lister: Lister(), last_number:
 pub ToListing is Converter {
   fn feed(edit self, input: [u8], edit out: List<u8>) -> Size {
     // Less than one line is ever held over.
-    claim 0 <= input.size - result < line_header_size + layout.max_body_size
+    claim 0 <= input.size - result < line_header_size + max_body_size
 
     var used: Size = 0
     if @stage == :signature and input.size >= signature_size {
@@ -94,6 +94,8 @@ fn ToListing.list_lines(edit self, dialect: Dialect, input: [u8], edit out: List
 }
 
 fn ToListing.list_line(edit self, tables: Tables, number: u16, body: [u8], edit out: List<u8>) {
+  require body.size <= max_body_size
+
   @lister.list(tables, body)
   out.extend_number(number, 10)
   if not body.is_empty() { out.push(' ') }
@@ -103,6 +105,8 @@ fn ToListing.list_line(edit self, tables: Tables, number: u16, body: [u8], edit 
 
 // What's left of a last line is kept in hex, and shown in a comment for the reader.
 fn ToListing.list_cut(edit self, dialect: Dialect, rest: [u8], edit out: List<u8>) {
+  if rest.size > line_header_size + max_body_size { panic("feed lists every whole line") }
+
   out.extend(".cut\n")
   if rest.size > line_header_size {
     out.extend("; note: the file stops in this line: ")

@@ -1,5 +1,6 @@
 // Writes a note for each trick in a line. Notes are comments, so they don't affect the round trip.
-import ./lister { Lister, shown_number }
+import ./layout { max_body_size }
+import ./lister { Lister, are_possible, shown_number }
 import ./modes { Mode, Tables }
 
 const backspace = 0x08
@@ -14,6 +15,8 @@ table Trick       | note: Str {
 
 // `lister` has to have just listed this body.
 pub fn write_notes(tables: Tables, lister: Lister, number: u16, body: [u8], edit out: List<u8>) {
+  proved require body.size <= max_body_size and are_possible(lister.modes[..body.size])
+
   // Every trick shows up as an escape, and most lines have none.
   if not lister.has_hex_escapes and lister.untypable_pieces == 0 { return }
 
@@ -74,6 +77,8 @@ fn starts_longer_piece(tables: Tables, mode: Mode, byte: u8) -> Bool {
 // What the machine's own LIST leaves on the screen, where a backspace rubs out the character before
 // it, even in the line's number. A byte that isn't a character is shown as `?`.
 fn screen_text(tables: Tables, number: u16, body: [u8], modes: [Mode]) -> Text {
+  proved require modes.size == body.size and are_possible(modes)
+
   var screen = concat(["{number} "])
   for at, byte in body {
     mode = modes[at]
