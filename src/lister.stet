@@ -51,6 +51,7 @@ pub fn Lister.list(edit self, tables: Tables, body: [u8]) {
   @start = max_text_size
   var end = body.size
   while end > 0 {
+    // There's always room for the widest text of the bytes that are left.
     invariant 0 <= end <= body.size and @start >= max_text_per_byte * end
 
     end -= @write_last_piece(tables, body[..end])
