@@ -9,11 +9,25 @@
 ## Rules that must always hold
 1. Any file, however odd or damaged, comes back byte for byte from its listing.
 2. Wherever plain text would be tokenized differently from the original, the listing has an escape.
-   A program that was simply typed in has none.
+   A program that was simply typed in has none, except for a `{` or a space at the end of a line.
 3. A keyword's byte inside a string is never expanded. Nor is one in a remark, in DATA or in an
    embedded number.
 4. Nothing in a file can hide from the reader or act on their terminal. A listing is printable
    ASCII, and tricks get a note.
 5. Memory doesn't grow with the input, and no input crashes the command.
-6. A mistake in a listing is reported and never guessed at, and a run that fails leaves the output
-   file as it was.
+6. A mistake in a listing is reported and never guessed at, and a run that fails leaves the file
+   that `-o` names as it was.
+
+## Other rules
+- A listing with no `.end` or `.cut` is refused, so one that lost its tail can't pass for a program.
+  Under `.dialect none` it needs neither.
+- `tokenize` keeps lines in the listing's order, and accepts repeated numbers.
+- `tokenize` stops at the first mistake. On standard output, part of the file may have been written.
+- A listing may have CR LF line ends, blank lines and a byte-order mark. Spaces at the end of a
+  program line are kept. A line that doesn't start with `;` can have at most 4096 bytes.
+- An escaped byte changes the mode as the byte itself does, so `{$22}` opens a string.
+- `-o` is refused if it names the same file as the FILE operand.
+- In a backspace's note, each backspace rubs out one character, even of the line's number, and a
+  byte that isn't a character is shown as `?`.
+- A last line that's cut short is shown in a comment, with its escapes but no notes on its tricks.
+- A byte above 127 in text that isn't a keyword's gets no note, since it may just be a graphic.

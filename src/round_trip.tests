@@ -49,3 +49,11 @@ test "a full line of any one byte comes back, even if it's cut short" {
     expect_round_trip(file[..file.size - 1])
   }
 }
+
+const cave: [u8] = embed "../samples/cave.lst"
+
+test "README.md's sample is listed as it shows" {
+  file = convert_in_pieces(FromListing(), cave)
+  expect convert_in_pieces(ToListing(), file) == cave
+  expect_round_trip(file)
+}
