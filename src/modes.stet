@@ -2,7 +2,6 @@
 //
 // The mode depends only on the bytes before it in the line. Both directions step through the same
 // table, so they agree on the mode however those bytes were spelled in the listing.
-import arrays
 import ./dialects { Dialect, Keyword, NumberStyle, Token, max_keyword_size, page_byte }
 import ./trie { Trie }
 
@@ -57,10 +56,12 @@ pub type Tables {
   letters: [[Letters; 256]; 2],  // by a keyword's last byte, with two-byte keywords second
 }
   claim every mode: Mode {
-    every byte: u8 {
-      is_sound(mode, byte, @roles[Int(mode)][byte], @next_modes[Int(mode)][byte])
-    }
+    is_sound_row(mode, @roles[Int(mode)], @next_modes[Int(mode)])
   }
+
+spec fn is_sound_row(mode: Mode, roles: [Role; 256], next_modes: [Mode; 256]) -> Bool {
+  every byte: u8 { is_sound(mode, byte, roles[byte], next_modes[byte]) }
+}
 
 // What the lister relies on, of each entry in the tables.
 spec fn is_sound(mode: Mode, byte: u8, role: Role, next: Mode) -> Bool {
@@ -97,8 +98,12 @@ pub fn is_plain(byte: u8) -> Bool { byte is ' '..='~' and byte != '{' }
 
 fn build_tables(dialect: Dialect) -> Tables {
   keywords = dialect.keywords()
-  next_modes = tabulate((mode, byte) => mode_after(dialect, keywords, mode, byte))
-  roles = tabulate((mode, byte) => role_of(dialect, keywords, mode, byte))
+  var next_modes = [[Mode.code; 256]; mode_count], roles = [[Role.opaque; 256]; mode_count]
+  for row in 0..mode_count {
+    invariant every done in 0..row { is_sound_row(Mode.all[done], roles[done], next_modes[done]) }
+
+    (roles[row], next_modes[row]) = build_row(dialect, keywords, Mode.all[row])
+  }
 
   var letters = [[Letters { padded: [0; max_keyword_size], size: 0 }; 256]; 2]
   for keyword in keywords {
@@ -110,8 +115,18 @@ fn build_tables(dialect: Dialect) -> Tables {
   Tables { numbers: dialect.numbers, trie: Trie(keywords), next_modes, roles, letters }
 }
 
-inline fn tabulate<T: Plain>(entry: fn(Mode, u8) -> T) -> [[T; 256]; mode_count] {
-  arrays.filled_by(mode => arrays.filled_by(byte => entry(Mode.all[mode], u8(byte))))
+fn build_row(dialect: Dialect, keywords: [Keyword], mode: Mode) -> ([Role; 256], [Mode; 256]) {
+  claim is_sound_row(mode, result.0, result.1)
+
+  var roles = [Role.opaque; 256], next_modes = [Mode.code; 256]
+  for byte in 0..256 {
+    invariant every done in 0..byte { is_sound(mode, u8(done), roles[done], next_modes[done]) }
+
+    roles[byte] = role_of(dialect, keywords, mode, u8(byte))
+    next_modes[byte] = mode_after(dialect, keywords, mode, u8(byte))
+  }
+
+  (roles, next_modes)
 }
 
 fn mode_after(dialect: Dialect, keywords: [Keyword], mode: Mode, byte: u8) -> Mode {
