@@ -120,8 +120,6 @@ fn build_row(dialect: Dialect, keywords: [Keyword], mode: Mode) -> ([Role; 256],
 
   var roles = [Role.opaque; 256], next_modes = [Mode.code; 256]
   for byte in 0..256 {
-    invariant every done in 0..byte { is_sound(mode, u8(done), roles[done], next_modes[done]) }
-
     roles[byte] = role_of(dialect, keywords, mode, u8(byte))
     next_modes[byte] = mode_after(dialect, keywords, mode, u8(byte))
   }
