@@ -1,8 +1,7 @@
 // A slow and obvious tokenizer, written from README.md. It has no tables and no prefix tree, and
-// shares only the lists of keywords with the real one. Below it is a generator of odd lines.
+// has its own lists of keywords. Below it is a generator of odd lines.
 import ./dialects { Dialect, Keyword }
-
-const keyword_lists = Dialect.all.map(dialect => dialect.keywords())
+import ./keywords { keyword_lists, token_bytes }
 
 // `other` is in a remark, a DATA item without quotes, a number or a two-byte keyword.
 pub type Place = code | name | string | other
@@ -93,10 +92,6 @@ fn escape_bytes(dialect: Dialect, inside: Str) -> List<u8> {
 }
 
 fn word_bytes(value: Int) -> List<u8> { [0x0E, u8(value % 256), u8(value / 256)] }
-
-fn token_bytes(keyword: Keyword) -> List<u8> {
-  if keyword.token < 256 { [u8(keyword.token)] } else { [0xFF, u8(keyword.token % 256)] }
-}
 
 // Random bytes seldom spell a keyword or a number, so lines are built from these.
 pub type Part =
