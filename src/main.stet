@@ -22,7 +22,7 @@ Options is cli.Cli { out as "-o --out FILE" }
 
 type OutputIsInput {}
 
-fn convert<C: Converter>(take converter: C, input: Path?, output: Path?) {
+fn convert<C: Converter + Plain>(take converter: C, input: Path?, output: Path?) {
   if input is some(from) and output is some(to) and io.is_same_file(from, to) {
     fail OutputIsInput {}
   }

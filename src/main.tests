@@ -1,6 +1,6 @@
 // These tests run the real main on a simulated machine.
 import server/scenarios { CommandResult, check_all_or_nothing, read_file, read_file_bytes }
-import server/scenarios { run_command, start_command, write_file }
+import server/scenarios { becomes_true, run_command, start_command, write_file }
 
 const program: [u8] = [0xB1, 0x2D, 'W', 0, 10, 5, 0x95, '"', 0x95, 'I', '"', 0xFF, 0xFF]
 const listing = """
@@ -68,5 +68,30 @@ test "a reader that goes away ends the tool with 141" with scenarios {
     process = start_command("list hi.prg")
     process.close_output()
     expect process.wait_for_exit(1m) == 141
+  })
+}
+
+// If output were held until the input ends, memory would grow with the input.
+test "output keeps up with input that hasn't ended" with scenarios {
+  line: [u8] = concat([[0, 10, 255], List.filled(255, u8('X'))])
+  text = "10 {"X".repeat(255)}\n"
+  (command, head, piece) = each(
+    ("list", concat([program[..3]]), concat([line])),
+    ("list", concat(["not a program"]), concat([line])),
+    ("tokenize", concat([".dialect wren\n"]), concat([text])),
+  )
+
+  with_tool(() => {
+    process = start_command(command)
+    process.type_bytes(head)
+    for _ in 0..3 {
+      // This is twice as much as standard output buffers.
+      before = process.stdout_bytes().size
+      process.type_bytes(piece.repeat(512))
+      expect becomes_true(1s, () => process.stdout_bytes().size > before)
+    }
+
+    expect process.exit_code() is none
+    process.signal(:kill)
   })
 }

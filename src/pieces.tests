@@ -6,13 +6,14 @@ pub fn convert_in_pieces<C: Converter>(
   input: [u8],
   sizes: [u8] = [],
 ) -> List<u8> {
-  var out = List<u8>(), used = 0, arrived = 0
-  for size in sizes {
+  var whole = List<u8>(), used = 0, arrived = 0
+  for size in sizes.map(size => Int(size)) + [input.size] {
     arrived = min(arrived + size, input.size)
+    var out = List<u8>()
     used += converter.feed(input[used..arrived], edit out)
+    whole.append(out)
   }
 
-  used += converter.feed(input[used..], edit out)
-  converter.finish(input[used..], edit out)
-  out
+  converter.finish(input[used..], edit whole)
+  whole
 }
