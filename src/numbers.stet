@@ -9,10 +9,16 @@ pub data Number { value: u16, size: Size }
 // `10{=20}`.
 pub inline fn leading_number(text: [u8]) -> Number? {
   claim if result is some(number) { 1 <= number.size <= min(text.size, max_digits) }
+  claim (result?.size else 0) == number_size(text)
+  claim if result is some(number) { number.value == value_of_digits(text[..number.size], 10) }
 
   var value = u32(0)
   var size: Size = 0
   while size < text.size and text[size].is_digit() {
+    invariant size <= min(digit_count(text), max_digits) and value <= 0xFFFF
+    invariant value == value_of_digits(text[..size], 10)
+
+    proof valued_on(text[..digit_count(text)], 10, size + 1)
     value = value * 10 + (text[size] - '0')
     size += 1
     if size > max_digits or value > 0xFFFF { return none }
@@ -24,6 +30,19 @@ pub inline fn leading_number(text: [u8]) -> Number? {
 }
 
 fn starts_with_value(text: [u8]) -> Bool { text is ['{', '=', digit, ..] and digit.is_digit() }
+
+// How many of the text's first characters become an embedded number, or 0 if none do.
+pub spec fn number_size(text: [u8]) -> Int {
+  size = digit_count(text)
+  after = text[size..]
+  is_embedded = 1 <= size <= max_digits
+    and (size == 1 or text[0] != '0')
+    and value_of_digits(text[..size], 10) <= 0xFFFF
+    and after is not (['.', ..] | ['{', '=', '0'..='9', ..])
+  if is_embedded { size } else { 0 }
+}
+
+spec fn digit_count(text: [u8]) -> Int { text.find_where(c => not c.is_digit()) else text.size }
 
 test leading_number {
   "0"        => Number { value: 0, size: 1 }
