@@ -87,6 +87,12 @@ pub fn Tables.of(dialect: Dialect) -> read Tables {
 
 pub fn Tables.next_mode(self, mode: Mode, byte: u8) -> Mode { @next_modes[Int(mode)][byte] }
 
+// The mode after some bytes that start in `mode`.
+pub spec fn Tables.mode_after(self, mode: Mode, bytes: [u8]) -> Mode {
+  last = bytes.last() else return mode
+  @next_mode(@mode_after(mode, bytes[..bytes.size - 1]), last)
+}
+
 pub fn Tables.role(self, mode: Mode, byte: u8) -> Role { @roles[Int(mode)][byte] }
 
 pub fn Tables.letters_of(self, is_paged: Bool, last_byte: u8) -> read Letters {

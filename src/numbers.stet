@@ -33,6 +33,10 @@ fn starts_with_value(text: [u8]) -> Bool { text is ['{', '=', digit, ..] and dig
 
 // How many of the text's first characters become an embedded number, or 0 if none do.
 pub spec fn number_size(text: [u8]) -> Int {
+  opaque
+
+  claim 0 <= result <= min(text.size, max_digits)
+
   size = digit_count(text)
   after = text[size..]
   is_embedded = 1 <= size <= max_digits
