@@ -4,10 +4,13 @@
 // on the text to its right. So one pass finds the modes, and a second writes the text from right to
 // left. It writes each piece plainly, asks the tokenizer's own matchers how they'd read it, and
 // turns it into an escape if they'd read anything else.
-import ./dialects { max_keyword_size }
+part proofs/lister
+
+import ./dialects { Token, byte_marker, max_keyword_size }
 import ./layout { max_body_size }
-import ./modes { Letters, Mode, Tables }
-import ./numbers { Number, leading_number, max_digits }
+import ./modes { Letters, Mode, Tables, is_plain }
+import ./numbers { Number, leading_number, max_digits, number_size }
+import ./syntax { bytes_of, escaped_bytes, first_piece, number_bytes, token_bytes, word_bytes }
 
 // The longest text for one byte is a keyword in braces.
 const max_text_per_byte = max_keyword_size + 2
@@ -37,14 +40,20 @@ pub fn Lister.list(edit self, tables: Tables, body: [u8]) {
   claim never allocates
   claim are_possible(@modes[..body.size])
 
+  // The text stands for exactly the line's bytes.
+  claim bytes_of(tables, :code, @line_text()) == body
+
   var mode = Mode.code
   for at, byte in body {
     invariant mode.depth() <= at and are_possible(@modes[..at])
+    invariant mode == tables.mode_after(:code, body[..at])
+    invariant every i in 0..at { @modes[i] == tables.mode_after(:code, body[..i]) }
 
     @modes[at] = mode
     mode = tables.next_mode(mode, byte)
   }
 
+  prove are_modes_of(tables, body, @modes)
   @final_mode = mode
   @untypable_pieces = 0
   @has_hex_escapes = false
@@ -53,8 +62,12 @@ pub fn Lister.list(edit self, tables: Tables, body: [u8]) {
   while end > 0 {
     // There's always room for the widest text of the bytes that are left.
     invariant 0 <= end <= body.size and @start >= max_text_per_byte * end
+    invariant bytes_of(tables, tables.mode_after(:code, body[..end]), @line_text()) == body[end..]
 
+    spec before = @line_text()
+    spec last_end = end
     end -= @write_last_piece(tables, body[..end])
+    proof extends_line(tables, body, end, last_end, before, @line_text())
   }
 }
 
@@ -63,11 +76,35 @@ pub spec fn are_possible(modes: [Mode]) -> Bool {
   every at in 0..modes.size { modes[at].depth() <= at }
 }
 
+spec fn are_modes_of(tables: Tables, bytes: [u8], modes: [Mode]) -> Bool {
+  bytes.size <= modes.size
+    and (bytes.size == 0 or modes[0] == :code)
+    and every at in 1..bytes.size { modes[at] == tables.next_mode(modes[at - 1], bytes[at - 1]) }
+}
+
+// The text `after` is one piece that stands for these bytes, and then the text `before`.
+spec fn adds_piece(tables: Tables, mode: Mode, bytes: [u8], before: [u8], after: [u8]) -> Bool {
+  after.size > 0
+    and first_piece(tables, mode, after) is some(piece)
+    and piece.bytes == bytes
+    and after[piece.text_size..] == before
+}
+
+spec fn braced(inside: [u8]) -> [u8] { ['{'] + inside + ['}'] }
+
 // Writes the character, keyword or number that the bytes end with, and returns its size in bytes.
 inline fn Lister.write_last_piece(edit self, tables: Tables, bytes: [u8]) -> Int {
   proved require 1 <= bytes.size <= max_body_size and @start >= max_text_per_byte * bytes.size
   proved require are_possible(@modes[..bytes.size])
+  proved require are_modes_of(tables, bytes, @modes)
   claim 1 <= result <= bytes.size and @start >= old @start - max_text_per_byte * result
+  claim adds_piece(
+    tables,
+    @modes[bytes.size - result],
+    bytes[bytes.size - result..],
+    old @line_text(),
+    @line_text(),
+  )
 
   // A byte in a string, a remark or DATA is written by itself, and in hex if it's above 127.
   claim if @modes[bytes.size - 1].is_text() {
@@ -76,6 +113,14 @@ inline fn Lister.write_last_piece(edit self, tables: Tables, bytes: [u8]) -> Int
 
   at = bytes.size - 1
   byte = bytes[at]
+  spec rest = @line_text()
+  proof {
+    modes.entry_is_fair(tables, @modes[at], byte)
+    if at > 0 { modes.entry_is_fair(tables, @modes[at - 1], bytes[at - 1]) }
+    if is_plain(byte) { reads_character(tables, @modes[at], byte, rest) }
+  }
+
+  prove bytes[at..] == [byte]
   match tables.role(@modes[at], byte) {
     :character => {
       // A space at the end of a line can't be seen, and editors drop it.
@@ -95,19 +140,32 @@ inline fn Lister.write_last_piece(edit self, tables: Tables, bytes: [u8]) -> Int
       1
     }
     :keyword => {
+      proof reads_keyword(tables, @modes[at], tables.letters_of(false, byte).text(), byte, rest)
       @write_keyword(tables, tables.letters_of(false, byte))
       1
     }
     :page_keyword => {
+      proof reads_keyword(
+        tables,
+        @modes[at - 1],
+        tables.letters_of(true, byte).text(),
+        u16(0xFF00 + byte),
+        rest,
+      )
+      prove bytes[at - 1..] == token_bytes(u16(0xFF00 + byte))
       @write_keyword(tables, tables.letters_of(true, byte))
       2
     }
     :byte_number => {
+      prove bytes[at - 1..] == [byte_marker, byte]
+      proof reads_number(tables, byte, rest)
+      proof reads_number_escape(tables, @modes[at - 1], '#', byte, bytes[at - 1..], rest)
       if not @write_plain_number(byte, at - 1) { @write_number_escape('#', byte) }
       2
     }
     :word_number => @write_word(tables, bytes)
     :opaque => {
+      proof reads_hex(tables, @modes[at], byte, rest)
       @has_hex_escapes = true
       @write_all(['{', '$', hex_digit(byte >> 4), hex_digit(byte & 15), '}'])
       1
@@ -123,9 +181,19 @@ spec fn is_unexpanded(byte: u8, text: [u8]) -> Bool {
   }
 }
 
+spec fn keyword_text(tables: Tables, word: [u8], rest: [u8]) -> [u8] {
+  if tables.trie.keyword_size(word + rest) == word.size { word } else { braced(word) }
+}
+
 inline fn Lister.write_keyword(edit self, tables: Tables, letters: Letters) {
+  proved require letters.size > 0 and @start >= max_text_per_byte
+  claim @start >= old @start - max_text_per_byte
+  claim @line_text() == keyword_text(tables, letters.text(), old @line_text()) + old @line_text()
+
+  spec rest = @line_text()
   @text[@start - max_keyword_size..@start].copy_from(letters.padded)
   @start -= letters.size
+  prove @line_text() == letters.text() + rest
   if tables.trie.longest_match(@line_text())?.size != Int(letters.size) {
     @escape_untypable(letters.size)
   }
@@ -134,13 +202,31 @@ inline fn Lister.write_keyword(edit self, tables: Tables, letters: Letters) {
 // Writes the two-byte number that the bytes end with, and returns how many of them that took.
 fn Lister.write_word(edit self, tables: Tables, bytes: [u8]) -> Int {
   proved require 3 <= bytes.size <= max_body_size and @start >= max_text_per_byte
+  proved require are_modes_of(tables, bytes, @modes) and @modes[bytes.size - 1] == :word_high
+  claim 3 <= result <= bytes.size and @start >= old @start - max_text_per_byte
+  claim adds_piece(
+    tables,
+    @modes[bytes.size - result],
+    bytes[bytes.size - result..],
+    old @line_text(),
+    @line_text(),
+  )
 
   marker_at = bytes.size - 3
   value = bytes.load_le16(marker_at + 1)
+  proof {
+    modes.entry_is_fair(tables, @modes[marker_at + 1], bytes[marker_at + 1])
+    modes.entry_is_fair(tables, @modes[marker_at], bytes[marker_at])
+    prove bytes[marker_at..] == word_bytes(value)
+    reads_number(tables, value, @line_text())
+    reads_number_escape(tables, @modes[marker_at], '=', value, bytes[marker_at..], @line_text())
+  }
+
   if tables.numbers == :packed {
     if value > 0xFF and @write_plain_number(value, marker_at) { return 3 }
   } else if shown_number(bytes[..marker_at], @modes[..marker_at]) is some(shown) {
     if shown.value == value and @write_plain_number(value, marker_at - shown.size) {
+      prove bytes[marker_at - shown.size..] == decimal(value) + word_bytes(value)
       return shown.size + 3
     }
   }
@@ -152,20 +238,30 @@ fn Lister.write_word(edit self, tables: Tables, bytes: [u8]) -> Int {
 // Finds the number in digits that the bytes end with, unless those digits are part of a name.
 pub fn shown_number(bytes: [u8], modes: [Mode]) -> Number? {
   require modes.size == bytes.size
-  claim if result is some(number) { number.size <= bytes.size }
+  claim if result is some(number) {
+    number.size <= bytes.size and bytes[bytes.size - number.size..] == decimal(number.value)
+  }
 
   var first = bytes.size
   while first > 0 and bytes[first - 1].is_digit() {
+    invariant 0 <= first <= bytes.size and every i in first..bytes.size { bytes[i].is_digit() }
+
     first -= 1
     if modes[first] != :name { break }
   }
 
+  proof numbers.whole_number(bytes[first..])
   if first < bytes.size and modes[first] == :code { leading_number(bytes[first..]) } else { none }
 }
 
 // Writes the digits of a number whose first byte is at `at`, if they'd be read back as just that
 // number. Returns whether it did.
 inline fn Lister.write_plain_number(edit self, value: u16, at: Int) -> Bool {
+  proved require 0 <= at < max_body_size and @start >= max_digits
+  spec text = decimal(value) + old @line_text()
+  claim result == (@modes[at] == :code and number_size(text) == decimal(value).size)
+  claim @line_text() == if result { text } else { old @line_text() }
+
   end = @start
   @write_digits(value)
   is_plain = @modes[at] == :code and leading_number(@line_text())?.size == end - @start
@@ -175,6 +271,8 @@ inline fn Lister.write_plain_number(edit self, value: u16, at: Int) -> Bool {
 
 fn Lister.write_number_escape(edit self, kind: u8, value: u16) {
   proved require @start >= max_digits + 3
+  claim @line_text() == braced([kind] + decimal(value)) + old @line_text()
+  claim @start >= old @start - max_digits - 3
 
   @untypable_pieces += 1
   @write('}')
@@ -184,6 +282,7 @@ fn Lister.write_number_escape(edit self, kind: u8, value: u16) {
 
 fn Lister.escape_untypable(edit self, size: Size) {
   proved require 2 <= @start <= max_text_size - size
+  claim @line_text() == braced(old @line_text()[..size]) + old @line_text()[size..]
 
   @untypable_pieces += 1
   @enclose(size)
@@ -192,6 +291,7 @@ fn Lister.escape_untypable(edit self, size: Size) {
 // Puts braces around the characters that were written last.
 fn Lister.enclose(edit self, size: Size) {
   proved require 2 <= @start <= max_text_size - size
+  claim @line_text() == braced(old @line_text()[..size]) + old @line_text()[size..]
 
   @text.copy_items(@start, @start - 1, size)
   @text[@start - 1 + size] = '}'
@@ -200,8 +300,16 @@ fn Lister.enclose(edit self, size: Size) {
 }
 
 inline fn Lister.write_digits(edit self, value: u16) {
+  proved require @start >= max_digits
+  claim @line_text() == decimal(value) + old @line_text()
+  claim old @start - max_digits <= @start < old @start
+
   var rest = value
-  for _ in 0..max_digits {
+  for _done in 0..max_digits {
+    invariant decimal(rest) + @line_text() == decimal(value) + old @line_text()
+    invariant @start == old @start - _done and _done < max_digits
+    invariant rest < [100_000, 10_000, 1000, 100, 10][_done]
+
     @write('0' + u8(rest % 10))
     rest /= 10
     if rest == 0 { break }
@@ -209,17 +317,24 @@ inline fn Lister.write_digits(edit self, value: u16) {
 }
 
 inline fn Lister.write_all(edit self, characters: [u8]) {
+  proved require @start >= characters.size
+  claim @line_text() == characters + old @line_text()
+
   @text[@start - characters.size..@start].copy_from(characters)
   @start -= characters.size
 }
 
 inline fn Lister.write(edit self, character: u8) {
+  proved require @start >= 1
+  claim @line_text() == [character] + old @line_text()
+
   @start -= 1
   @text[@start] = character
 }
 
 pub fn hex_digit(value: u8) -> u8 {
   require value < 16
+  claim result is '0'..='9' | 'A'..='F' and digit_of(result) == value
 
   "0123456789ABCDEF"[value]
 }

@@ -2,8 +2,9 @@
 //
 // The mode depends only on the bytes before it in the line. Both directions step through the same
 // table, so they agree on the mode however those bytes were spelled in the listing.
-import ./dialects { Dialect, Keyword, NumberStyle, Token, max_keyword_size, page_byte }
-import ./trie { Trie }
+import ./dialects { Dialect, Keyword, NumberStyle, Token, max_keyword_size }
+import ./dialects { byte_marker, page_byte, word_marker }
+import ./trie { Match, Trie }
 
 pub type Mode =
   | code  // where each line starts
@@ -47,17 +48,22 @@ type LetterCount = u8 where it <= max_keyword_size
 
 pub fn Letters.text(self) -> [u8] { @padded[max_keyword_size - @size..] }
 
+type NextModes = [[Mode; 256]; mode_count]
+type Roles = [[Role; 256]; mode_count]
+type Spellings = [[Letters; 256]; 2]
+
 // All that's needed to convert one dialect, in either direction.
 pub type Tables {
   pub readonly numbers: NumberStyle,
   pub readonly trie: Trie,
-  next_modes: [[Mode; 256]; mode_count],
-  roles: [[Role; 256]; mode_count],
-  letters: [[Letters; 256]; 2],  // by a keyword's last byte, with two-byte keywords second
+  next_modes: NextModes,
+  roles: Roles,
+  letters: Spellings,  // by a keyword's last byte, with two-byte keywords second
 }
   claim every mode: Mode {
     is_sound_row(mode, @roles[Int(mode)], @next_modes[Int(mode)])
   }
+  claim are_fair(@numbers, @trie, @next_modes, @roles, @letters)
 
 spec fn is_sound_row(mode: Mode, roles: [Role; 256], next_modes: [Mode; 256]) -> Bool {
   every byte: u8 { is_sound(mode, byte, roles[byte], next_modes[byte]) }
@@ -71,6 +77,66 @@ spec fn is_sound(mode: Mode, byte: u8, role: Role, next: Mode) -> Bool {
     and (if role is :page_keyword | :byte_number { mode.depth() == 1 })
     and (if role == :word_number { mode.depth() == 2 })
     and next.depth() <= mode.depth() + 1
+}
+
+// What the round trip relies on. It depends on a dialect's keywords, so it's tested on each entry
+// as the program is built.
+fn are_fair(
+  numbers: NumberStyle,
+  trie: Trie,
+  next_modes: NextModes,
+  roles: Roles,
+  letters: Spellings,
+) -> Bool {
+  every row in 0..mode_count {
+    every byte in 0..256 {
+      is_fair_step(numbers, Mode.all[row], u8(byte), next_modes[row][byte])
+        and is_fair_role(numbers, trie, roles, letters, Mode.all[row], u8(byte))
+    }
+  }
+}
+
+// A keyword or a number of several bytes starts only in code, and only with its marker.
+fn is_fair_step(numbers: NumberStyle, mode: Mode, byte: u8, next: Mode) -> Bool {
+  is_code = mode is :code | :name
+  match next {
+    :page => is_code and byte == page_byte
+    :byte_value => is_code and byte == byte_marker and numbers == :packed
+    :word_low => is_code and byte == word_marker and numbers != :digits
+    :word_high => mode == :word_low
+    else => true
+  }
+}
+
+fn is_fair_role(
+  numbers: NumberStyle,
+  trie: Trie,
+  roles: Roles,
+  letters: Spellings,
+  mode: Mode,
+  byte: u8,
+) -> Bool {
+  role = roles[Int(mode)][byte]
+  if mode == :code and byte.is_digit() and numbers != :digits { return role == :digit }
+  match role {
+    :character | :initial | :digit => is_plain(byte)
+    :keyword => mode is :code | :name and is_spelling(trie, roles, letters[0][byte].text(), byte)
+    :page_keyword =>
+      mode == :page and is_spelling(trie, roles, letters[1][byte].text(), page_token(byte))
+    :byte_number => mode == :byte_value
+    :word_number => mode == :word_high
+    :opaque => true
+  }
+}
+
+// Whether the word is read as this token, both in code and between braces.
+fn is_spelling(trie: Trie, roles: Roles, word: [u8], token: Token) -> Bool {
+  word.size >= 2
+    and word.all(c => is_plain(c) and c != '}')
+    and word[0] is not ('$' | '#' | '=')
+    and roles[Int(Mode.code)][word[0]] == :initial
+    and roles[Int(Mode.name)][word[0]] == :initial
+    and trie.longest_match(word) == Match { token, size: word.size }
 }
 
 const wren_tables = build_tables(:wren)
@@ -102,6 +168,7 @@ pub fn Tables.letters_of(self, is_paged: Bool, last_byte: u8) -> read Letters {
 // Whether a byte can be written as itself. An opening brace can't, since it starts an escape.
 pub fn is_plain(byte: u8) -> Bool { byte is ' '..='~' and byte != '{' }
 
+// This runs as the program is built, so a dialect that doesn't pass its tests stops the build.
 fn build_tables(dialect: Dialect) -> Tables {
   keywords = dialect.keywords()
   var next_modes = [[Mode.code; 256]; mode_count], roles = [[Role.opaque; 256]; mode_count]
@@ -118,7 +185,13 @@ fn build_tables(dialect: Dialect) -> Tables {
     entry.padded[max_keyword_size - keyword.spelling.size..].copy_from(keyword.spelling)
   }
 
-  Tables { numbers: dialect.numbers, trie: Trie(keywords), next_modes, roles, letters }
+  numbers = dialect.numbers
+  trie = Trie(keywords)
+  if not are_fair(numbers, trie, next_modes, roles, letters) {
+    panic("with these keywords, a listing could be read back as other bytes")
+  }
+
+  Tables { numbers, trie, next_modes, roles, letters }
 }
 
 fn build_row(dialect: Dialect, keywords: [Keyword], mode: Mode) -> ([Role; 256], [Mode; 256]) {
@@ -187,4 +260,40 @@ fn page_token(second_byte: u8) -> Token { (Token(page_byte) << 8) | second_byte 
 
 fn has_token(keywords: [Keyword], token: Token) -> Bool {
   keywords.any(keyword => keyword.token == token)
+}
+
+// Whether the word is read as this token, both in code and between braces.
+pub spec fn Tables.spells(self, word: [u8], token: Token) -> Bool {
+  2 <= word.size <= max_keyword_size
+    and (every c in word { is_plain(c) and c != '}' })
+    and word[0] is not ('$' | '#' | '=')
+    and @role(:code, word[0]) == :initial
+    and @role(:name, word[0]) == :initial
+    and @trie.keyword_size(word) == word.size
+    and @trie.token_of(word) == token
+}
+
+pub proof fn entry_is_fair(tables: Tables, mode: Mode, byte: u8) {
+  spec role = tables.role(mode, byte)
+  claim if role is :character | :initial | :digit { is_plain(byte) }
+  claim if role == :keyword {
+    mode is :code | :name and tables.spells(tables.letters_of(false, byte).text(), byte)
+  }
+
+  claim if role == :page_keyword {
+    mode == :page and tables.spells(tables.letters_of(true, byte).text(), page_token(byte))
+  }
+
+  claim if role == :byte_number { mode == :byte_value }
+  claim if role == :word_number { mode == :word_high }
+  claim if mode == :code and byte.is_digit() and tables.numbers != :digits { role == :digit }
+  claim is_fair_step(tables.numbers, mode, byte, tables.next_mode(mode, byte))
+
+  prove Mode.all[Int(mode)] == mode
+  prove is_fair_role(tables.numbers, tables.trie, tables.roles, tables.letters, mode, byte)
+}
+
+pub proof fn modes_join(tables: Tables, mode: Mode, first: [u8], second: [u8]) {
+  claim tables.mode_after(mode, first + second)
+    == tables.mode_after(tables.mode_after(mode, first), second)
 }

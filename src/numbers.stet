@@ -48,6 +48,17 @@ pub spec fn number_size(text: [u8]) -> Int {
 
 spec fn digit_count(text: [u8]) -> Int { text.find_where(c => not c.is_digit()) else text.size }
 
+// Digits with nothing after them are embedded whole or not at all.
+pub proof fn whole_number(digits: [u8]) {
+  require every c in digits { c.is_digit() }
+  claim if number_size(digits) > 0 {
+    number_size(digits) == digits.size and digits == decimal(value_of_digits(digits, 10))
+  }
+
+  unfold number_size(digits)
+  one_decimal(digits)
+}
+
 test leading_number {
   "0"        => Number { value: 0, size: 1 }
   "65535,"   => Number { value: 65535, size: 5 }

@@ -1,0 +1,101 @@
+// Lemmas that say how each form that the lister writes is read, whatever text follows it.
+part of lister
+
+proof fn reads_character(tables: Tables, mode: Mode, c: u8, rest: [u8]) {
+  spec role = tables.role(mode, c)
+
+  require is_plain(c)
+
+  claim adds_piece(tables, mode, [c], rest, braced([c]) + rest)
+  claim if (role != :initial or tables.trie.keyword_size([c] + rest) == 0)
+      and (role != :digit or number_size([c] + rest) == 0) {
+    adds_piece(tables, mode, [c], rest, [c] + rest)
+  }
+
+  unfold first_piece(tables, mode, [c] + rest)
+  unfold first_piece(tables, mode, braced([c]) + rest)
+}
+
+proof fn reads_escape(tables: Tables, mode: Mode, inside: [u8], bytes: [u8], rest: [u8]) {
+  require inside.size >= 2, every c in inside { c != '}' }, escaped_bytes(tables, inside) == bytes
+  claim adds_piece(tables, mode, bytes, rest, braced(inside) + rest)
+
+  text = braced(inside) + rest
+  prove text[2] == inside[1] and text[1..][inside.size] == '}'
+  prove text[1..].find('}') == inside.size
+  prove text[1..1 + inside.size] == inside
+  unfold first_piece(tables, mode, text)
+}
+
+proof fn reads_hex(tables: Tables, mode: Mode, byte: u8, rest: [u8]) {
+  spec inside = ['$', hex_digit(byte >> 4), hex_digit(byte & 15)]
+  claim adds_piece(tables, mode, [byte], rest, braced(inside) + rest)
+
+  prove escaped_bytes(tables, inside) == [byte] by { unfold escaped_bytes(tables, inside) }
+  reads_escape(tables, mode, inside, [byte], rest)
+}
+
+proof fn reads_keyword(tables: Tables, mode: Mode, word: [u8], token: Token, rest: [u8]) {
+  require mode is :code | :name, tables.spells(word, token)
+  claim adds_piece(tables, mode, token_bytes(token), rest, keyword_text(tables, word, rest) + rest)
+
+  if tables.trie.keyword_size(word + rest) == word.size {
+    prove (word + rest)[..word.size] == word
+    unfold first_piece(tables, mode, word + rest)
+  } else {
+    unfold escaped_bytes(tables, word)
+    reads_escape(tables, mode, word, token_bytes(token), rest)
+  }
+}
+
+proof fn reads_number_escape(
+  tables: Tables,
+  mode: Mode,
+  kind: u8,
+  value: u16,
+  bytes: [u8],
+  rest: [u8],
+) {
+  require (kind == '#'
+      and tables.numbers == :packed
+      and value <= 0xFF
+      and bytes == [byte_marker, u8(value)])
+    or (kind == '=' and tables.numbers != :digits and bytes == word_bytes(value))
+  claim adds_piece(tables, mode, bytes, rest, braced([kind] + decimal(value)) + rest)
+
+  inside = [kind] + decimal(value)
+  number_reads_back(value, 0)
+  prove inside[1..] == decimal(value)
+  prove escaped_bytes(tables, inside) == bytes by { unfold escaped_bytes(tables, inside) }
+  reads_escape(tables, mode, inside, bytes, rest)
+}
+
+proof fn reads_number(tables: Tables, value: u16, rest: [u8]) {
+  spec digits = decimal(value)
+
+  require tables.numbers != :digits
+
+  claim value_of_digits(digits, 10) == value
+  claim if number_size(digits + rest) == digits.size {
+    adds_piece(tables, :code, number_bytes(tables.numbers, digits), rest, digits + rest)
+  }
+
+  number_reads_back(value, 0)
+  prove digits[0].is_digit() and (digits + rest)[..digits.size] == digits
+  modes.entry_is_fair(tables, :code, digits[0])
+  unfold first_piece(tables, :code, digits + rest)
+}
+
+// A piece before the text of `body[to..]` makes the text of `body[from..]`.
+proof fn extends_line(tables: Tables, body: [u8], from: Int, to: Int, before: [u8], after: [u8]) {
+  spec mode = tables.mode_after(:code, body[..from])
+
+  require 0 <= from < to <= body.size
+  require bytes_of(tables, tables.mode_after(:code, body[..to]), before) == body[to..]
+  require adds_piece(tables, mode, body[from..to], before, after)
+
+  claim bytes_of(tables, mode, after) == body[from..]
+
+  prove body[..to] == body[..from] + body[from..to]
+  modes.modes_join(tables, :code, body[..from], body[from..to])
+}
