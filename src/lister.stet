@@ -10,7 +10,8 @@ import ./dialects { Token, byte_marker, max_keyword_size }
 import ./layout { max_body_size }
 import ./modes { Letters, Mode, Tables, is_plain }
 import ./numbers { Number, leading_number, max_digits, number_size }
-import ./syntax { bytes_of, escaped_bytes, first_piece, number_bytes, token_bytes, word_bytes }
+import ./syntax { bytes_of, escaped_bytes, first_piece, number_bytes }
+import ./syntax { text_for, token_bytes, word_bytes }
 
 // The longest text for one byte is a keyword in braces.
 const max_text_per_byte = max_keyword_size + 2
@@ -43,6 +44,15 @@ pub fn Lister.list(edit self, tables: Tables, body: [u8]) {
   // The text stands for exactly the line's bytes.
   claim bytes_of(tables, :code, @line_text()) == body
 
+  // No byte between quotes is expanded, and nor is one in a remark or DATA.
+  claim every at in 0..body.size {
+    if tables.quote_count(body[..at]) % 2 == 1 or tables.mode_after(:code, body[..at]).is_text() {
+      is_unexpanded(body[at], text_for(tables, :code, @line_text(), at))
+    }
+  } by {
+    modes.strings_are_between_quotes(tables, body[..at])
+  }
+
   var mode = Mode.code
   for at, byte in body {
     invariant mode.depth() <= at and are_possible(@modes[..at])
@@ -63,11 +73,13 @@ pub fn Lister.list(edit self, tables: Tables, body: [u8]) {
     // There's always room for the widest text of the bytes that are left.
     invariant 0 <= end <= body.size and @start >= max_text_per_byte * end
     invariant bytes_of(tables, tables.mode_after(:code, body[..end]), @line_text()) == body[end..]
+    invariant leaves_text_alone(tables, body, end, @line_text())
 
     spec before = @line_text()
     spec last_end = end
     end -= @write_last_piece(tables, body[..end])
     proof extends_line(tables, body, end, last_end, before, @line_text())
+    proof extends_text(tables, body, end, last_end, before, @line_text())
   }
 }
 
@@ -110,6 +122,8 @@ inline fn Lister.write_last_piece(edit self, tables: Tables, bytes: [u8]) -> Int
   claim if @modes[bytes.size - 1].is_text() {
     result == 1 and is_unexpanded(bytes[bytes.size - 1], @text[@start..old @start])
   }
+
+  claim every at in bytes.size - result..bytes.size - 1 { not @modes[at].is_text() }
 
   at = bytes.size - 1
   byte = bytes[at]
@@ -204,6 +218,7 @@ fn Lister.write_word(edit self, tables: Tables, bytes: [u8]) -> Int {
   proved require 3 <= bytes.size <= max_body_size and @start >= max_text_per_byte
   proved require are_modes_of(tables, bytes, @modes) and @modes[bytes.size - 1] == :word_high
   claim 3 <= result <= bytes.size and @start >= old @start - max_text_per_byte
+  claim every at in bytes.size - result..bytes.size { not @modes[at].is_text() }
   claim adds_piece(
     tables,
     @modes[bytes.size - result],
@@ -239,12 +254,15 @@ fn Lister.write_word(edit self, tables: Tables, bytes: [u8]) -> Int {
 pub fn shown_number(bytes: [u8], modes: [Mode]) -> Number? {
   require modes.size == bytes.size
   claim if result is some(number) {
-    number.size <= bytes.size and bytes[bytes.size - number.size..] == decimal(number.value)
+    number.size <= bytes.size
+      and bytes[bytes.size - number.size..] == decimal(number.value)
+      and every at in bytes.size - number.size..bytes.size { modes[at] is :code | :name }
   }
 
   var first = bytes.size
   while first > 0 and bytes[first - 1].is_digit() {
     invariant 0 <= first <= bytes.size and every i in first..bytes.size { bytes[i].is_digit() }
+    invariant every i in first..bytes.size { modes[i] == :name }
 
     first -= 1
     if modes[first] != :name { break }

@@ -22,6 +22,8 @@ const mode_count = 10
 
 pub fn Mode.is_text(self) -> Bool { self is :string | :remark | :items | :item_string }
 
+fn Mode.is_string(self) -> Bool { self is :string | :item_string }
+
 // How many bytes of a keyword or a number have already gone by.
 pub fn Mode.depth(self) -> Size {
   match self {
@@ -79,8 +81,8 @@ spec fn is_sound(mode: Mode, byte: u8, role: Role, next: Mode) -> Bool {
     and next.depth() <= mode.depth() + 1
 }
 
-// What the round trip relies on. It depends on a dialect's keywords, so it's tested on each entry
-// as the program is built.
+// What the round trip and the rule about strings rely on. It depends on a dialect's keywords, so
+// it's tested on each entry as the program is built.
 fn are_fair(
   numbers: NumberStyle,
   trie: Trie,
@@ -91,6 +93,7 @@ fn are_fair(
   every row in 0..mode_count {
     every byte in 0..256 {
       is_fair_step(numbers, Mode.all[row], u8(byte), next_modes[row][byte])
+        and follows_quotes(Mode.all[row], u8(byte), next_modes[row][byte])
         and is_fair_role(numbers, trie, roles, letters, Mode.all[row], u8(byte))
     }
   }
@@ -106,6 +109,14 @@ fn is_fair_step(numbers: NumberStyle, mode: Mode, byte: u8, next: Mode) -> Bool 
     :word_high => mode == :word_low
     else => true
   }
+}
+
+// A quote opens or closes a string and nothing else does, except in a remark, which never ends, and
+// in a keyword or a number.
+fn follows_quotes(mode: Mode, byte: u8, next: Mode) -> Bool {
+  if mode == :remark { return next == :remark }
+  if mode.depth() > 0 { return not next.is_text() }
+  next.is_string() == (mode.is_string() != (byte == '"'))
 }
 
 fn is_fair_role(
@@ -288,6 +299,7 @@ pub proof fn entry_is_fair(tables: Tables, mode: Mode, byte: u8) {
   claim if role == :word_number { mode == :word_high }
   claim if mode == :code and byte.is_digit() and tables.numbers != :digits { role == :digit }
   claim is_fair_step(tables.numbers, mode, byte, tables.next_mode(mode, byte))
+  claim follows_quotes(mode, byte, tables.next_mode(mode, byte))
 
   prove Mode.all[Int(mode)] == mode
   prove is_fair_role(tables.numbers, tables.trie, tables.roles, tables.letters, mode, byte)
@@ -296,4 +308,42 @@ pub proof fn entry_is_fair(tables: Tables, mode: Mode, byte: u8) {
 pub proof fn modes_join(tables: Tables, mode: Mode, first: [u8], second: [u8]) {
   claim tables.mode_after(mode, first + second)
     == tables.mode_after(tables.mode_after(mode, first), second)
+}
+
+// How many quotes a line's first bytes have. One that's part of a number or a keyword isn't a
+// quote.
+pub spec fn Tables.quote_count(self, bytes: [u8]) -> Int {
+  claim result >= 0
+
+  last = bytes.last() else return 0
+  before = bytes[..bytes.size - 1]
+  @quote_count(before) + if last == '"' and @mode_after(:code, before).depth() == 0 { 1 } else { 0 }
+}
+
+// A byte is only taken for part of a number or a keyword if it's right after a marker.
+pub proof fn only_markers_hide_quotes(tables: Tables, bytes: [u8]) {
+  claim if tables.mode_after(:code, bytes).depth() > 0 {
+    bytes is [.., 0x0E | 0x0F | 0xFF] | [.., 0x0E, _]
+  }
+
+  last = bytes.size - 1
+  if last >= 0 {
+    entry_is_fair(tables, tables.mode_after(:code, bytes[..last]), bytes[last])
+  }
+
+  if last >= 1 {
+    entry_is_fair(tables, tables.mode_after(:code, bytes[..last - 1]), bytes[last - 1])
+  }
+}
+
+// Outside a remark, a byte is in a string just if an odd number of quotes come before it.
+pub proof fn strings_are_between_quotes(tables: Tables, bytes: [u8]) {
+  spec mode = tables.mode_after(:code, bytes)
+  claim mode == :remark or mode.is_string() == (tables.quote_count(bytes) % 2 == 1)
+
+  if bytes.last() is some(last) {
+    before = bytes[..bytes.size - 1]
+    strings_are_between_quotes(tables, before)
+    entry_is_fair(tables, tables.mode_after(:code, before), last)
+  }
 }

@@ -1,3 +1,5 @@
+import ./model { Place }
+
 fn final_mode(dialect: Dialect, bytes: [u8]) -> Mode {
   var mode = Mode.code
   for byte in bytes { mode = Tables.of(dialect).next_mode(mode, byte) }
@@ -31,5 +33,41 @@ test "only code has keywords" {
   mode = each(Mode.string, :remark, :items, :item_string)
   for byte in 0..256 {
     expect tables.role(mode, u8(byte)) == if is_plain(u8(byte)) { :character } else { :opaque }
+  }
+}
+
+table place_of(mode: Mode) -> Place {
+  :code                   => :code
+  :name                   => :name
+  :string or :item_string => :string
+  else                    => :other
+}
+
+// Between them, the heads reach every mode.
+test "every entry of the mode tables agrees with the model" {
+  dialect = each(Dialect.all)
+  heads: List<List<u8>> = [
+    [],
+    ['A'],
+    ['"'],
+    [0x0E],
+    [0x0E, 0],
+    [0x0F],
+    [0xFF],
+    [0x8E],
+    [0x92],
+    [0xC0],
+    [0x83],
+    [0x93],
+    [0x83, '"'],
+    [0x93, '"'],
+  ]
+  for head in heads {
+    for byte in 0..256 {
+      for tail in ["", "A", "AA", ":", `"`, `"A`] {
+        bytes = concat([head, [u8(byte)], tail])
+        expect place_of(final_mode(dialect, bytes)) == model.place_after(dialect, bytes)
+      }
+    }
   }
 }

@@ -16,6 +16,17 @@ pub spec fn bytes_of(tables: Tables, mode: Mode, text: [u8]) -> [u8]? {
   piece.bytes + try bytes_of(tables, tables.mode_after(mode, piece.bytes), text[piece.text_size..])
 }
 
+// The part of the text that the byte at position `at` comes from.
+pub spec fn text_for(tables: Tables, mode: Mode, text: [u8], at: Int) -> [u8] {
+  decreases text.size
+
+  if text.size == 0 { return [] }
+  piece = first_piece(tables, mode, text) else return []
+  if at < piece.bytes.size { return text[..piece.text_size] }
+  next_mode = tables.mode_after(mode, piece.bytes)
+  text_for(tables, next_mode, text[piece.text_size..], at - piece.bytes.size)
+}
+
 pub spec fn first_piece(tables: Tables, mode: Mode, text: [u8]) -> Reading? {
   opaque
 

@@ -99,3 +99,44 @@ proof fn extends_line(tables: Tables, body: [u8], from: Int, to: Int, before: [u
   prove body[..to] == body[..from] + body[from..to]
   modes.modes_join(tables, :code, body[..from], body[from..to])
 }
+
+// The text of `body[from..]` expands none of the bytes that are in a string, a remark or DATA.
+spec fn leaves_text_alone(tables: Tables, body: [u8], from: Int, text: [u8]) -> Bool {
+  require 0 <= from <= body.size
+
+  every at in from..body.size {
+    if tables.mode_after(:code, body[..at]).is_text() {
+      is_unexpanded(
+        body[at],
+        text_for(tables, tables.mode_after(:code, body[..from]), text, at - from),
+      )
+    }
+  }
+}
+
+proof fn extends_text(tables: Tables, body: [u8], from: Int, to: Int, before: [u8], after: [u8]) {
+  require 0 <= from < to <= body.size
+
+  spec mode = tables.mode_after(:code, body[..from])
+
+  require leaves_text_alone(tables, body, to, before)
+  require adds_piece(tables, mode, body[from..to], before, after)
+  require every at in from..to {
+    if tables.mode_after(:code, body[..at]).is_text() {
+      is_unexpanded(body[at], after[..after.size - before.size])
+    }
+  }
+
+  claim leaves_text_alone(tables, body, from, after)
+
+  prove body[..to] == body[..from] + body[from..to]
+  modes.modes_join(tables, :code, body[..from], body[from..to])
+  prove every at in from..to {
+    text_for(tables, mode, after, at - from) == after[..after.size - before.size]
+  }
+
+  prove every at in to..body.size {
+    text_for(tables, mode, after, at - from)
+      == text_for(tables, tables.mode_after(:code, body[..to]), before, at - to)
+  }
+}
