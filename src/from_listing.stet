@@ -1,13 +1,11 @@
 // Turns a listing into the program file that it stands for.
 import ./dialects { Dialect }
+import ./file_syntax { max_line_size }
 import ./layout { end_marker }
 import ./mistakes { BadListing, Mistake, Problem }
 import ./modes { Tables }
 import ./streaming { Converter }
 import ./tokenizer { BodyBuffer, tokenize }
-
-// This is well above the longest line that can be tokenized, and doesn't apply to comments.
-const max_line_size = 4096
 
 const byte_order_mark: [u8] = [0xEF, 0xBB, 0xBF]
 

@@ -11,7 +11,7 @@ import ./layout { max_body_size }
 import ./modes { Letters, Mode, Tables, is_plain }
 import ./numbers { Number, leading_number, max_digits, number_size }
 import ./syntax { bytes_of, escaped_bytes, first_piece, number_bytes }
-import ./syntax { text_for, token_bytes, word_bytes }
+import ./syntax { is_printable, text_for, token_bytes, word_bytes }
 
 // The longest text for one byte is a keyword in braces.
 const max_text_per_byte = max_keyword_size + 2
@@ -43,6 +43,7 @@ pub fn Lister.list(edit self, tables: Tables, body: [u8]) {
 
   // The text stands for exactly the line's bytes.
   claim bytes_of(tables, :code, @line_text()) == body
+  claim is_printable(@line_text())
 
   // No byte between quotes is expanded, and nor is one in a remark or DATA.
   claim every at in 0..body.size {
@@ -73,6 +74,7 @@ pub fn Lister.list(edit self, tables: Tables, body: [u8]) {
     // There's always room for the widest text of the bytes that are left.
     invariant 0 <= end <= body.size and @start >= max_text_per_byte * end
     invariant bytes_of(tables, tables.mode_after(:code, body[..end]), @line_text()) == body[end..]
+    invariant is_printable(@line_text())
     invariant leaves_text_alone(tables, body, end, @line_text())
 
     spec before = @line_text()
@@ -94,11 +96,12 @@ spec fn are_modes_of(tables: Tables, bytes: [u8], modes: [Mode]) -> Bool {
     and every at in 1..bytes.size { modes[at] == tables.next_mode(modes[at - 1], bytes[at - 1]) }
 }
 
-// The text `after` is one piece that stands for these bytes, and then the text `before`.
+// The text `after` is one printable piece that stands for these bytes, and then the text `before`.
 spec fn adds_piece(tables: Tables, mode: Mode, bytes: [u8], before: [u8], after: [u8]) -> Bool {
   after.size > 0
     and first_piece(tables, mode, after) is some(piece)
     and piece.bytes == bytes
+    and is_printable(after[..piece.text_size])
     and after[piece.text_size..] == before
 }
 

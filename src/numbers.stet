@@ -59,6 +59,11 @@ pub proof fn whole_number(digits: [u8]) {
   one_decimal(digits)
 }
 
+pub proof fn short_decimal(value: u16) {
+  claim 1 <= decimal(value).size <= max_digits by { unfold decimal(value) 6 }
+  claim every c in decimal(value) { c.is_digit() }
+}
+
 test leading_number {
   "0"        => Number { value: 0, size: 1 }
   "65535,"   => Number { value: 65535, size: 5 }

@@ -4,6 +4,10 @@ import ./dialects { NumberStyle, Token, byte_marker, word_marker }
 import ./modes { Mode, Tables, is_plain }
 import ./numbers { number_size }
 
+pub spec fn is_printable(text: [u8]) -> Bool {
+  every c in text { ' ' <= c <= '~' }
+}
+
 // The bytes that the first `text_size` characters stand for.
 pub spec data Reading { bytes: List<u8>, text_size: Int }
 

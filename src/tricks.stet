@@ -1,9 +1,15 @@
 // Writes a note for each trick in a line. Notes are comments, so they don't affect the round trip.
+import ./file_syntax { adds_comments }
 import ./layout { max_body_size }
 import ./lister { Lister, are_possible, shown_number }
-import ./modes { Mode, Tables }
+import ./modes { Mode, Tables, entry_is_fair }
+import ./numbers { short_decimal }
+import ./syntax { is_printable }
 
 const backspace = 0x08
+
+// With this, a note's line is never too long for `tokenize` to hold whole.
+const max_note_size = file_syntax.max_line_size - 64
 
 // The tricks that one byte can play. A line gets one note for each kind that it has.
 table Trick       | note: Str {
@@ -16,6 +22,7 @@ table Trick       | note: Str {
 // `lister` has to have just listed this body.
 pub fn write_notes(tables: Tables, lister: Lister, number: u16, body: [u8], edit out: List<u8>) {
   proved require body.size <= max_body_size and are_possible(lister.modes[..body.size])
+  claim adds_comments(old out, out)
 
   // Every trick shows up as an escape, and most lines have none.
   if not lister.has_hex_escapes and lister.untypable_pieces == 0 { return }
@@ -23,12 +30,19 @@ pub fn write_notes(tables: Tables, lister: Lister, number: u16, body: [u8], edit
   modes = lister.modes[..body.size]
   var found = [false; Trick.all.size], false_numbers = 0
   for at, byte in body {
+    invariant adds_comments(old out, out)
+
     role = tables.role(modes[at], byte)
     if role == :opaque and trick_of(tables, modes[at], byte) is some(trick) {
       found[Int(trick)] = true
     } else if role == :word_number and tables.numbers == :shadowed {
       value = body.load_le16(at - 1)
       if shown_number(body[..at - 2], modes[..at - 2]) is some(shown) and shown.value != value {
+        proof {
+          short_decimal(shown.value)
+          short_decimal(value)
+        }
+
         write_note(number, "a number is shown as {shown.value}, but its value is {value}", edit out)
         false_numbers += 1
       }
@@ -36,6 +50,8 @@ pub fn write_notes(tables: Tables, lister: Lister, number: u16, body: [u8], edit
   }
 
   for trick in Trick.all {
+    invariant adds_comments(old out, out)
+
     if not found[Int(trick)] { continue }
     detail = if trick == :backspace { "|{screen_text(tables, number, body, modes)}|" } else { "" }
     write_note(number, trick.note + detail, edit out)
@@ -51,6 +67,14 @@ pub fn write_notes(tables: Tables, lister: Lister, number: u16, body: [u8], edit
 }
 
 pub fn write_note(number: u16, note: Str, edit out: List<u8>) {
+  proved require is_printable(note) and note.size <= max_note_size
+  claim adds_comments(old out, out)
+
+  proof short_decimal(number)
+  proof file_syntax.one_comment(
+    out,
+    "; note on line ".bytes + decimal(number) + ": ".bytes + note.bytes,
+  )
   out.extend("; note on line ")
   out.extend_number(number, 10)
   out.extend(": ")
@@ -78,10 +102,20 @@ fn starts_longer_piece(tables: Tables, mode: Mode, byte: u8) -> Bool {
 // it, even in the line's number. A byte that isn't a character is shown as `?`.
 fn screen_text(tables: Tables, number: u16, body: [u8], modes: [Mode]) -> Text {
   proved require modes.size == body.size and are_possible(modes)
+  claim is_printable(result) and result.size <= 6 + 8 * body.size
 
+  proof short_decimal(number)
   var screen = concat(["{number} "])
   for at, byte in body {
+    invariant is_printable(screen) and screen.size <= 6 + 8 * at
+
     mode = modes[at]
+    proof {
+      entry_is_fair(tables, mode, byte)
+      short_decimal(byte)
+      if at > 0 { short_decimal(body.load_le16(at - 1)) }
+    }
+
     match tables.role(mode, byte) {
       :character | :initial | :digit => screen.push(byte)
       :keyword | :page_keyword => screen.extend(tables.letters_of(mode == :page, byte).text())
@@ -97,5 +131,6 @@ fn screen_text(tables: Tables, number: u16, body: [u8], modes: [Mode]) -> Text {
     }
   }
 
+  proof utf8_ascii(screen)
   screen.utf8_lossy()
 }

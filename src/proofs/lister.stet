@@ -17,7 +17,10 @@ proof fn reads_character(tables: Tables, mode: Mode, c: u8, rest: [u8]) {
 }
 
 proof fn reads_escape(tables: Tables, mode: Mode, inside: [u8], bytes: [u8], rest: [u8]) {
-  require inside.size >= 2, every c in inside { c != '}' }, escaped_bytes(tables, inside) == bytes
+  require inside.size >= 2,
+    is_printable(inside),
+    every c in inside { c != '}' },
+    escaped_bytes(tables, inside) == bytes
   claim adds_piece(tables, mode, bytes, rest, braced(inside) + rest)
 
   text = braced(inside) + rest
@@ -95,6 +98,7 @@ proof fn extends_line(tables: Tables, body: [u8], from: Int, to: Int, before: [u
   require adds_piece(tables, mode, body[from..to], before, after)
 
   claim bytes_of(tables, mode, after) == body[from..]
+  claim if is_printable(before) { is_printable(after) }
 
   prove body[..to] == body[..from] + body[from..to]
   modes.modes_join(tables, :code, body[..from], body[from..to])
