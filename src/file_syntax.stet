@@ -1,9 +1,108 @@
-// What a whole listing stands for, as README.md gives it. This is only for claims, and it only
-// covers the kinds of line that `list` writes.
-import ./syntax { is_printable }
+// What a whole listing stands for, as README.md gives it. The spec functions leave out what only an
+// editor would add: blank lines, tabs, CR LF, a byte-order mark, and long or non-ASCII comments.
+part proofs/file_syntax
+
+import ./dialects { Dialect }
+import ./layout { max_body_size }
+import ./modes { Tables }
+import ./syntax { bytes_of, hex_value, is_printable }
 
 // This is well above the longest line that can be tokenized. Only a comment can be longer.
 pub const max_line_size = 4096
+
+// How far a listing has got.
+pub type Stage = start | lines(Dialect) | raw_bytes
+
+// The stage after some lines, and the bytes that they stand for.
+pub spec data Step { stage: Stage, bytes: List<u8> }
+
+// The same, with the start of a line whose end hasn't come yet.
+pub spec data Progress { stage: Stage, bytes: List<u8>, rest: List<u8> }
+
+pub spec fn read_lines(stage: Stage, text: [u8]) -> Progress? {
+  decreases text.size
+
+  size = text.find('\n') else {
+    return if text.size <= max_line_size { Progress { stage, bytes: [], rest: text } } else { none }
+  }
+
+  step = try read_line(stage, text[..size])
+  after_bytes(step.bytes, read_lines(step.stage, text[size + 1..]))
+}
+
+pub spec fn after_bytes(bytes: [u8], later: Progress?) -> Progress? {
+  progress = try later
+  Progress { ..progress, bytes: bytes + progress.bytes }
+}
+
+pub spec fn read_line(stage: Stage, line: [u8]) -> Step? {
+  opaque
+
+  claim if result is not none { is_tidy(line) }
+
+  if not is_tidy(line) { return none }
+  match line {
+    [';', ..] => Step { stage, bytes: [] }
+    ['0'..='9', ..] => Step { stage, bytes: try program_line(stage, line) }
+    ['.', ..] => directive(stage, line.cut(';').0)
+    else => none
+  }
+}
+
+pub spec fn program_line(stage: Stage, line: [u8]) -> [u8]? {
+  opaque
+
+  :lines(dialect) = stage else return none
+  digits = line[..line.find_or_end(' ')]
+  number = try digits.parse_digits(10)
+  body = try bytes_of(Tables.of(dialect), :code, line[min(digits.size + 1, line.size)..])
+  if not (0 <= number < 0xFFFF) or body.size > max_body_size { return none }
+  [u8(number / 256), u8(number % 256), u8(body.size)] + body
+}
+
+pub spec fn directive(stage: Stage, line: [u8]) -> Step? {
+  opaque
+
+  name_size = line.find_where(c => c.is_space()) else line.size
+  name = line[..name_size]
+  operands = line[name_size..].trim()
+  match stage {
+    :start => if name == ".dialect" { dialect_named(operands) } else { none }
+    :lines(_) => if name == ".end" and operands.size == 0 {
+      Step { stage: :raw_bytes, bytes: [0xFF, 0xFF] }
+    } else if name == ".cut" and operands.size == 0 {
+      Step { stage: :raw_bytes, bytes: [] }
+    } else {
+      none
+    }
+    :raw_bytes => if name == ".bytes" {
+      Step { stage, bytes: try hex_values(operands.word_list()) }
+    } else {
+      none
+    }
+  }
+}
+
+pub spec fn dialect_named(name: [u8]) -> Step? {
+  if name == "wren" {
+    return Step { stage: :lines(:wren), bytes: [0xB1, 0x2D, 'W'] }
+  }
+
+  if name == "heron" {
+    return Step { stage: :lines(:heron), bytes: [0xB1, 0x2D, 'H'] }
+  }
+
+  if name == "magpie" {
+    return Step { stage: :lines(:magpie), bytes: [0xB1, 0x2D, 'M'] }
+  }
+
+  if name == "none" { Step { stage: :raw_bytes, bytes: [] } } else { none }
+}
+
+pub spec fn hex_values(words: [List<u8>]) -> [u8]? {
+  first = words.first() else return []
+  [try hex_value(first)] + try hex_values(words[1..])
+}
 
 // Whole lines that are all comments, and that can't act on a terminal.
 pub spec fn are_comments(text: [u8]) -> Bool {
@@ -21,43 +120,4 @@ pub spec fn adds_comments(before: [u8], after: [u8]) -> Bool {
   claim if before == after { result }
 
   before.is_prefix_of(after) and are_comments(after[before.size..])
-}
-
-pub proof fn first_line(line: [u8], rest: [u8]) {
-  require is_printable(line)
-
-  spec text = line + ['\n'] + rest
-  claim text.find('\n') == line.size and text[..line.size] == line and text[line.size + 1..] == rest
-
-  prove text[line.size] == '\n'
-}
-
-pub proof fn one_comment(before: [u8], line: [u8]) {
-  require line is [';', ..] and is_tidy(line)
-  claim adds_comments(before, before + line + ['\n'])
-
-  first_line(line, [])
-  prove (before + line + ['\n'])[before.size..] == line + ['\n'] + []
-}
-
-proof fn comments_join(first: [u8], second: [u8]) {
-  require are_comments(first), are_comments(second)
-  decreases first.size
-  claim are_comments(first + second)
-
-  if first.find('\n') is some(size) {
-    prove first + second == first[..size] + ['\n'] + (first[size + 1..] + second)
-    first_line(first[..size], first[size + 1..] + second)
-    comments_join(first[size + 1..], second)
-  }
-}
-
-pub proof fn more_comments(a: [u8], b: [u8], c: [u8]) {
-  about adds_comments(a, b), adds_comments(b, c)
-  claim if adds_comments(a, b) and adds_comments(b, c) { adds_comments(a, c) }
-
-  if adds_comments(a, b) and adds_comments(b, c) {
-    prove c[a.size..] == b[a.size..] + c[b.size..]
-    comments_join(b[a.size..], c[b.size..])
-  }
 }

@@ -1,6 +1,6 @@
 // Turns a listing into the program file that it stands for.
 import ./dialects { Dialect }
-import ./file_syntax { max_line_size }
+import ./file_syntax { Stage, Step, after_bytes, max_line_size, read_lines }
 import ./layout { end_marker }
 import ./mistakes { BadListing, Mistake, Problem }
 import ./modes { Tables }
@@ -9,12 +9,10 @@ import ./tokenizer { BodyBuffer, tokenize }
 
 const byte_order_mark: [u8] = [0xEF, 0xBB, 0xBF]
 
-type Stage = start | lines(Dialect) | raw_bytes
-
 pub type FromListing {
-  stage: Stage = :start,
+  pub readonly stage: Stage = :start,
   line_number: Int = 1,
-  is_in_long_comment: Bool = false,
+  pub readonly is_in_long_comment: Bool = false,
   body: BodyBuffer,
 }
 
@@ -25,8 +23,25 @@ pub FromListing is Converter {
     // At most one line is ever held over.
     claim if succeeds { 0 <= input.size - result <= max_line_size }
 
+    // It gives the bytes that the input's whole lines stand for.
+    spec whole = read_lines(old @stage, input)
+    spec is_covered = whole is not none and not old @is_in_long_comment
+    claim if is_covered and whole is some(progress) {
+      succeeds
+        and out == old out + progress.bytes
+        and input[result..] == progress.rest
+        and @stage == progress.stage
+        and not @is_in_long_comment
+    }
+
     var used: Size = 0
     while input[used..].find('\n') is some(size) {
+      invariant used <= input.size and (old out).is_prefix_of(out)
+      invariant if is_covered {
+        not @is_in_long_comment
+          and whole == after_bytes(out[old out.size..], read_lines(@stage, input[used..]))
+      }
+
       @read_line(input[used..used + size], edit out)
       @is_in_long_comment = false
       @line_number += 1
@@ -42,6 +57,8 @@ pub FromListing is Converter {
   }
 
   fn finish(edit self, rest: [u8], edit out: List<u8>) fails BadListing {
+    claim if rest.size == 0 and old @stage == :raw_bytes { succeeds and out == old out }
+
     @read_line(rest, edit out)
     if @stage != :raw_bytes {
       problem: Problem = if @stage == :start { :no_dialect } else { :no_end }
@@ -50,7 +67,19 @@ pub FromListing is Converter {
   }
 }
 
+spec fn takes(step: Step, stage: Stage, before: [u8], after: [u8]) -> Bool {
+  stage == step.stage and after == before + step.bytes
+}
+
 fn FromListing.read_line(edit self, raw_line: [u8], edit out: List<u8>) fails BadListing {
+  claim (old out).is_prefix_of(out)
+  claim if raw_line.size == 0 { succeeds and out == old out and @stage == old @stage }
+  claim if not old @is_in_long_comment
+      and file_syntax.read_line(old @stage, raw_line) is some(step) {
+    succeeds and takes(step, @stage, old out, out)
+  }
+
+  proof unfold file_syntax.read_line(@stage, raw_line)
   unmarked = if @line_number == 1 { without_byte_order_mark(raw_line) } else { raw_line }
   if @is_in_long_comment or unmarked is [';', ..] { return }
   if raw_line.size > max_line_size {
@@ -76,6 +105,13 @@ fn FromListing.read_statement(edit self, line: [u8], edit out: List<u8>) fails M
 }
 
 fn FromListing.read_program_line(edit self, line: [u8], edit out: List<u8>) fails Mistake {
+  claim (old out).is_prefix_of(out)
+  claim if fails mistake { 0 <= mistake.offset <= line.size }
+  claim if file_syntax.program_line(old @stage, line) is some(bytes) {
+    succeeds and out == old out + bytes
+  }
+
+  proof unfold file_syntax.program_line(@stage, line)
   :lines(dialect) = @stage else fail Mistake { offset: 0, problem: @misplaced() }
   digits = line[..line.find_or_end(' ')]
   number = digits.parse_digits_max(10, end_marker - 1)
@@ -92,6 +128,12 @@ fn FromListing.read_program_line(edit self, line: [u8], edit out: List<u8>) fail
 }
 
 fn FromListing.read_directive(edit self, line: [u8], edit out: List<u8>) fails Problem {
+  claim (old out).is_prefix_of(out)
+  claim if file_syntax.directive(old @stage, line) is some(step) {
+    succeeds and takes(step, @stage, old out, out)
+  }
+
+  proof unfold file_syntax.directive(@stage, line)
   name_size = line.find_where(c => c.is_space()) else line.size
   operands = line[name_size..].trim()
   match line[..name_size] {
@@ -106,13 +148,33 @@ fn FromListing.read_directive(edit self, line: [u8], edit out: List<u8>) fails P
     ".cut" if operands.is_empty() => @end_lines()
     ".bytes" => {
       if @stage != :raw_bytes { fail @misplaced() }
-      for word in operands.words() { out.push(tokenizer.hex_byte(word) else fail Problem.bad_hex) }
+      read_hex(operands, edit out)
     }
     else => fail Problem.unknown_line
   }
 }
 
+fn read_hex(operands: [u8], edit out: List<u8>) fails Problem {
+  spec whole = file_syntax.hex_values(operands.word_list())
+  claim (old out).is_prefix_of(out)
+  claim if whole is some(bytes) { succeeds and out == old out + bytes }
+
+  for word in operands.words() {
+    invariant (old out).is_prefix_of(out)
+    invariant if whole is some(bytes) {
+      file_syntax.hex_values(_rest.remaining()) is some(left) and out + left == old out + bytes
+    }
+
+    out.push(tokenizer.hex_byte(word) else fail Problem.bad_hex)
+  }
+}
+
 fn FromListing.read_dialect(edit self, name: [u8], edit out: List<u8>) fails Problem {
+  claim (old out).is_prefix_of(out)
+  claim if file_syntax.dialect_named(name) is some(step) {
+    succeeds and takes(step, @stage, old out, out)
+  }
+
   if name == "none" {
     @stage = :raw_bytes
     return

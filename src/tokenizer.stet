@@ -31,6 +31,7 @@ pub fn tokenize(tables: Tables, text: [u8], edit body: BodyBuffer) -> BodySize f
   spec whole = bytes_of(tables, :code, text)
   claim succeeds == (whole is some(bytes) and bytes.size <= max_body_size)
   claim if succeeds { whole == body[..result] }
+  claim if fails mistake { 0 <= mistake.offset < text.size }
 
   var mode = Mode.code
   var at: Size = 0, size: BodySize = 0
