@@ -104,6 +104,25 @@ pub spec fn hex_values(words: [List<u8>]) -> [u8]? {
   [try hex_value(first)] + try hex_values(words[1..])
 }
 
+// The text is whole lines, which lead from one stage to another and stand for these bytes.
+pub spec fn stands_for(text: [u8], from: Stage, to: Stage, bytes: [u8]) -> Bool {
+  read_lines(from, text) == Progress { stage: to, bytes, rest: [] }
+}
+
+// The same, of what was added to the text `before`.
+pub spec fn adds_lines(before: [u8], after: [u8], from: Stage, to: Stage, bytes: [u8]) -> Bool {
+  opaque
+
+  claim if before == after and from == to and bytes.size == 0 { result }
+  claim if result {
+    before.size <= after.size and is_ascii_lines(after[before.size..])
+  } by {
+    lines_are_ascii(after[before.size..], from)
+  }
+
+  before.is_prefix_of(after) and stands_for(after[before.size..], from, to, bytes)
+}
+
 // Whole lines that are all comments, and that can't act on a terminal.
 pub spec fn are_comments(text: [u8]) -> Bool {
   decreases text.size
@@ -113,6 +132,10 @@ pub spec fn are_comments(text: [u8]) -> Bool {
 }
 
 pub spec fn is_tidy(line: [u8]) -> Bool { line.size <= max_line_size and is_printable(line) }
+
+pub spec fn is_ascii_lines(text: [u8]) -> Bool {
+  every c in text { ' ' <= c <= '~' or c == '\n' }
+}
 
 pub spec fn adds_comments(before: [u8], after: [u8]) -> Bool {
   opaque

@@ -9,7 +9,7 @@ import ./syntax { is_printable }
 const backspace = 0x08
 
 // With this, a note's line is never too long for `tokenize` to hold whole.
-const max_note_size = file_syntax.max_line_size - 64
+pub const max_note_size = file_syntax.max_line_size - 64
 
 // The tricks that one byte can play. A line gets one note for each kind that it has.
 table Trick       | note: Str {

@@ -39,3 +39,114 @@ pub proof fn more_comments(a: [u8], b: [u8], c: [u8]) {
     comments_join(b[a.size..], c[b.size..])
   }
 }
+
+// It makes no difference where the text is cut into pieces.
+pub proof fn read_in_two(stage: Stage, first: [u8], second: [u8]) {
+  decreases first.size
+  claim if read_lines(stage, first) is some(progress) {
+    read_lines(stage, first + second)
+      == after_bytes(progress.bytes, read_lines(progress.stage, progress.rest + second))
+  } else {
+    read_lines(stage, first + second) is none
+  }
+
+  text = first + second
+  if first.find('\n') is some(size) {
+    prove text[size] == '\n' and text.find('\n') == size
+    prove text[..size] == first[..size] and text[size + 1..] == first[size + 1..] + second
+    if read_line(stage, first[..size]) is some(step) {
+      read_in_two(step.stage, first[size + 1..], second)
+    }
+  } else {
+    prove if text.find('\n') is some(size) { size >= first.size }
+  }
+}
+
+pub proof fn one_line(before: [u8], line: [u8], from: Stage, to: Stage, bytes: [u8]) {
+  require read_line(from, line) == Step { stage: to, bytes }
+
+  spec after = before + line + ['\n']
+  claim adds_lines(before, after, from, to, bytes)
+
+  first_line(line, [])
+  prove after[before.size..] == line + ['\n'] + []
+  prove stands_for(line + ['\n'] + [], from, to, bytes)
+  unfold adds_lines(before, after, from, to, bytes)
+}
+
+pub proof fn more_lines(
+  a: [u8],
+  b: [u8],
+  c: [u8],
+  from: Stage,
+  middle: Stage,
+  to: Stage,
+  first: [u8],
+  second: [u8],
+) {
+  require adds_lines(a, b, from, middle, first), adds_lines(b, c, middle, to, second)
+  claim adds_lines(a, c, from, to, first + second)
+
+  unfold adds_lines(a, b, from, middle, first)
+  unfold adds_lines(b, c, middle, to, second)
+  unfold adds_lines(a, c, from, to, first + second)
+  prove c[a.size..] == b[a.size..] + c[b.size..]
+  read_in_two(from, b[a.size..], c[b.size..])
+}
+
+// The same, when the lines stand for more and more of one input.
+pub proof fn next_lines(
+  a: [u8],
+  b: [u8],
+  c: [u8],
+  from: Stage,
+  middle: Stage,
+  to: Stage,
+  input: [u8],
+  used: Int,
+  end: Int,
+) {
+  require 0 <= used <= end <= input.size
+  require adds_lines(a, b, from, middle, input[..used]),
+    adds_lines(b, c, middle, to, input[used..end])
+  claim adds_lines(a, c, from, to, input[..end])
+
+  more_lines(a, b, c, from, middle, to, input[..used], input[used..end])
+  prove input[..end] == input[..used] + input[used..end]
+}
+
+proof fn comments_are_skipped(text: [u8], stage: Stage) {
+  require are_comments(text)
+  decreases text.size
+  claim stands_for(text, stage, stage, [])
+
+  if text.find('\n') is some(size) {
+    unfold read_line(stage, text[..size])
+    comments_are_skipped(text[size + 1..], stage)
+  }
+}
+
+// Comments after some lines change nothing.
+pub proof fn then_comments(a: [u8], b: [u8], c: [u8], from: Stage, to: Stage, bytes: [u8]) {
+  about adds_lines(a, b, from, to, bytes), adds_comments(b, c)
+  spec is_chain = adds_lines(a, b, from, to, bytes) and adds_comments(b, c)
+  claim if is_chain { adds_lines(a, c, from, to, bytes) }
+
+  if is_chain {
+    unfold adds_comments(b, c)
+    comments_are_skipped(c[b.size..], to)
+    prove adds_lines(b, c, to, to, []) by { unfold adds_lines(b, c, to, to, []) }
+    more_lines(a, b, c, from, to, to, bytes, [])
+  }
+}
+
+proof fn lines_are_ascii(text: [u8], stage: Stage) {
+  require read_lines(stage, text) is some(progress) and progress.rest.size == 0
+  decreases text.size
+  claim is_ascii_lines(text)
+
+  if text.find('\n') is some(size) and read_line(stage, text[..size]) is some(step) {
+    lines_are_ascii(text[size + 1..], step.stage)
+    prove text == text[..size] + ['\n'] + text[size + 1..]
+  }
+}
