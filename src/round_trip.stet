@@ -1,9 +1,12 @@
 // The round trip, as functions that run both directions and are proved always to return true. The
 // command doesn't call them.
 import ./dialects { Dialect }
+import ./file_syntax { Progress, adds_lines, after_bytes, read_lines, stands_for }
+import ./from_listing { FromListing }
 import ./layout { max_body_size }
 import ./lister { Lister }
 import ./modes { Tables }
+import ./to_listing { ToListing }
 import ./tokenizer { BodyBuffer, tokenize }
 
 // It makes no difference what earlier lines left in the lister or the buffer.
@@ -22,4 +25,66 @@ pub fn line_comes_back(
   lister.list(tables, body)
   size = tokenize(tables, lister.line_text(), edit buffer) catch _ { return false }
   buffer[..size] == body
+}
+
+// The file and then its listing arrive in pieces of any sizes, as they might from a pipe.
+pub fn file_comes_back(file: [u8], file_pieces: [Size], listing_pieces: [Size]) -> Bool {
+  claim result
+  claim terminates
+  claim never panics
+
+  listing = listed(file, file_pieces)
+  (restored(listing, listing_pieces) catch _ { return false }) == file
+}
+
+// This and `restored` make the calls that `streaming.convert` does. The last piece is all the rest.
+fn listed(file: [u8], pieces: [Size]) -> List<u8> {
+  claim stands_for(result, :start, :raw_bytes, file)
+
+  var converter = ToListing(), listing = List<u8>(), used = 0, arrived = 0
+  for turn in 0..pieces.size + 1 {
+    invariant 0 <= used <= arrived <= file.size
+    invariant adds_lines([], listing, :start, converter.listing_stage(), file[..used])
+    invariant turn <= pieces.size or file.size - used < layout.line_header_size + max_body_size
+
+    arrived = min(arrived + (pieces.get(turn) else file.size), file.size)
+    var out = List<u8>()
+    spec (stage, at) = (converter.listing_stage(), used)
+    used += converter.feed(file[used..arrived], edit out)
+    proof file_syntax.next_piece(listing, out, stage, converter.listing_stage(), file, at, used)
+    listing.append(out)
+  }
+
+  var out = List<u8>()
+  spec stage = converter.listing_stage()
+  converter.finish(file[used..], edit out)
+  proof file_syntax.next_piece(listing, out, stage, :raw_bytes, file, used, file.size)
+  proof unfold adds_lines([], listing + out, :start, :raw_bytes, file[..file.size])
+  listing + out
+}
+
+fn restored(listing: [u8], pieces: [Size]) -> List<u8> {
+  spec whole = read_lines(:start, listing)
+  proved require whole is some(progress)
+    and progress.stage == :raw_bytes
+    and progress.rest.size == 0
+  claim succeeds and whole is some(progress) and result == progress.bytes
+
+  var converter = FromListing(), file = List<u8>(), used = 0, arrived = 0
+  for turn in 0..pieces.size + 1 {
+    invariant 0 <= used <= arrived <= listing.size and not converter.is_in_long_comment
+    invariant whole == after_bytes(file, read_lines(converter.stage, listing[used..]))
+    invariant turn <= pieces.size or (used == listing.size and converter.stage == :raw_bytes)
+
+    arrived = min(arrived + (pieces.get(turn) else listing.size), listing.size)
+    prove listing[used..] == listing[used..arrived] + listing[arrived..]
+    proof file_syntax.read_in_two(converter.stage, listing[used..arrived], listing[arrived..])
+    var out = List<u8>()
+    used += converter.feed(listing[used..arrived], edit out)
+    prove listing[used..] == listing[used..arrived] + listing[arrived..]
+    file.append(out)
+  }
+
+  converter.finish(listing[used..], edit file)
+  file
 }

@@ -4,7 +4,7 @@ part proofs/to_listing
 import ./dialects { Dialect, signature_size }
 import ./file_syntax { Step, adds_comments, adds_lines, dialect_named, directive, hex_values }
 import ./file_syntax {
-  is_tidy, more_lines, next_lines, one_comment, one_line, program_line, read_line,
+  is_ascii_lines, is_tidy, more_lines, next_lines, one_comment, one_line, program_line, read_line,
 }
 import ./layout { end_marker, line_header_size, max_body_size }
 import ./lister { Lister, are_possible, hex_digit, max_text_size }
@@ -39,6 +39,7 @@ pub ToListing is Converter {
     // It writes whole lines, which stand for just the bytes that it used.
     spec from = (old self).listing_stage()
     claim adds_lines(old out, out, from, @listing_stage(), input[..result])
+    claim is_ascii_lines(out[old out.size..])
 
     var used: Size = 0
     if @stage == :signature and input.size >= signature_size {
@@ -73,6 +74,7 @@ pub ToListing is Converter {
   fn finish(edit self, rest: [u8], edit out: List<u8>) {
     spec from = (old self).listing_stage()
     claim adds_lines(old out, out, from, :raw_bytes, rest)
+    claim is_ascii_lines(out[old out.size..])
 
     match @stage {
       :signature => @list_unknown_dialect(edit out)

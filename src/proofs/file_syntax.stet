@@ -115,6 +115,27 @@ pub proof fn next_lines(
   prove input[..end] == input[..used] + input[used..end]
 }
 
+// The same, when the new lines were written to an empty buffer.
+pub proof fn next_piece(
+  listing: [u8],
+  piece: [u8],
+  middle: Stage,
+  to: Stage,
+  file: [u8],
+  used: Int,
+  end: Int,
+) {
+  require 0 <= used <= end <= file.size
+  require adds_lines([], listing, :start, middle, file[..used]),
+    adds_lines([], piece, middle, to, file[used..end])
+  claim adds_lines([], listing + piece, :start, to, file[..end])
+
+  unfold adds_lines([], piece, middle, to, file[used..end])
+  unfold adds_lines(listing, listing + piece, middle, to, file[used..end])
+  prove (listing + piece)[listing.size..] == piece[0..]
+  next_lines([], listing, listing + piece, :start, middle, to, file, used, end)
+}
+
 proof fn comments_are_skipped(text: [u8], stage: Stage) {
   require are_comments(text)
   decreases text.size
