@@ -1,3 +1,4 @@
+import ./model { Parts }
 import ./pieces { convert_in_pieces }
 
 fn listing(file: [u8]) -> Text { convert_in_pieces(ToListing(), file).utf8_lossy() }
@@ -64,4 +65,30 @@ test "a file that isn't a program" {
 test "it doesn't matter how the input arrives" {
   file = (program + List.filled(40, u8('x')))[..each(0..program.size + 40)]
   expect convert_in_pieces(ToListing(), file, List.filled(file.size, u8(1))) == listing(file).bytes
+}
+
+test "a row shows each printable byte as itself" {
+  for byte in 0..256 {
+    shown = if 32 <= byte <= 126 { Char(u8(byte)) } else { '.' }
+    expect listing([u8(byte)]).ends_with("; |{shown}|\n")
+  }
+}
+
+// The text and the notes of the file's line 20, if it has these bytes in line 10.
+fn line_after(dialect: Dialect, earlier: [u8], body: [u8]) -> Text {
+  file =
+    concat([dialect.signature, [0, 10, u8(earlier.size)], earlier, [0, 20, u8(body.size)], body])
+  listing(file).cut_text("\n20").1 else panic("line 20 is missing")
+}
+
+test "a line's text and notes don't depend on the line before" (
+  dialect: Dialect,
+  earlier: Parts,
+  parts: Parts,
+) {
+  body = model.body_of(dialect, parts)
+  for tail in [concat([""]), [0x0E], ['"', 0x08]] {
+    expect line_after(dialect, model.body_of(dialect, earlier) + tail, body)
+      == line_after(dialect, [], body)
+  }
 }

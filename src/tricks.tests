@@ -1,4 +1,5 @@
 import ./dialects { Dialect }
+import ./keywords { keyword_lists, token_bytes }
 import ./model { Parts }
 
 fn notes(dialect: Dialect, body: [u8]) -> List<Text> {
@@ -23,6 +24,61 @@ test "each number that lies gets a note" {
     "a number is shown as 10, but its value is 20",
     "a number is shown as 2, but its value is 256",
   ]
+}
+
+test "a number that's shown as more than its value gets a note too" {
+  expect notes(:magpie, ['9', '9', 0x0E, 3, 0]) == ["a number is shown as 99, but its value is 3"]
+}
+
+// How the note on a line's last byte starts, from README.md, or none if it needs no note.
+fn expected_note(dialect: Dialect, is_in_text: Bool, byte: u8) -> Str? {
+  is_keyword = keyword_lists[Int(dialect)].any(keyword => token_bytes(keyword)[0] == byte)
+  is_marker = (dialect != :wren and byte is 0x0E | 0xFF) or (dialect == :heron and byte == 0x0F)
+  if is_marker and not is_in_text { return "it ends partway" }
+  match byte {
+    0x08 => "backspaces hide text"
+    0x00..=0x1F | 0x7F => "control codes"
+    ' '..='~' => none
+    else => if is_in_text == is_keyword {
+      if is_in_text { "a keyword's byte is in a string" } else { "a byte in the code isn't" }
+    } else {
+      none
+    }
+  }
+}
+
+test "every byte gets its note, in code and in each kind of text" {
+  (dialect, is_in_text, head) = each(
+    (Dialect.wren, false, ""),
+    (Dialect.wren, false, "Z"),
+    (Dialect.wren, true, `"`),
+    (Dialect.wren, true, "REM"),
+    (Dialect.wren, true, "DATA"),
+    (Dialect.wren, true, `DATA"`),
+    (Dialect.heron, false, ""),
+    (Dialect.heron, false, "Z"),
+    (Dialect.heron, true, `"`),
+    (Dialect.heron, true, "REM"),
+    (Dialect.heron, true, "'"),
+    (Dialect.heron, true, "DATA"),
+    (Dialect.heron, true, `DATA"`),
+    (Dialect.magpie, false, ""),
+    (Dialect.magpie, false, "Z"),
+    (Dialect.magpie, true, `"`),
+    (Dialect.magpie, true, "NOTE"),
+    (Dialect.magpie, false, "DATA"),
+  )
+  for byte in 0..256 {
+    body = model.tokenize(dialect, head) + [u8(byte)]
+    found = notes(dialect, body)
+    if expected_note(dialect, is_in_text, u8(byte)) is some(start) {
+      expect found.size == 1 and found[0].starts_with(start)
+    } else if u8(byte).is_digit() and model.tokenize(dialect, "{head}{Char(u8(byte))}") != body {
+      expect found == ["typing it in would store different bytes"]
+    } else {
+      expect found.is_empty()
+    }
+  }
 }
 
 test "bytes with no spelling" {
