@@ -45,6 +45,11 @@ test mistake_in {
   ""                             => (1, 1, :no_dialect)
   "10 END"                       => (1, 1, :no_dialect)
   ".end"                         => (1, 1, :no_dialect)
+  "; nothing\n"                  => (2, 1, :no_dialect)
+  ".bytes 00"                    => (1, 1, :no_dialect)
+  ".dialect none\n.dialect wren" => (2, 1, :second_dialect)
+  ".dialect wren\n.cut 1"        => (2, 1, :unknown_line)
+  ".dialect wren\n\u{FEFF}.end"  => (2, 1, :unknown_line)
   ".dialect emu"                 => (1, 1, :unknown_dialect)
   ".dialect wren\n.dialect wren" => (2, 1, :second_dialect)
   ".dialect wren\n10 END\n"      => (3, 1, :no_end)
@@ -71,4 +76,23 @@ test "a line that's too long is refused before its end arrives" {
 
   expect mistake_in(".dialect none\n.bytes{" 00".repeat(1364)}\n") == (2, 4097, :line_too_long)
   expect restored(".dialect none\n.bytes {" 00".repeat(1363)}\n").size == 1363
+}
+
+// README.md's order of lines is .dialect, numbered lines, .end or .cut, and then .bytes.
+test "every other order of up to four lines is refused" {
+  kinds = [".dialect wren", ".dialect none", "10 A", ".end", ".cut", ".bytes 00"]
+  count = each(0..=4)
+  for choice in 0..6.pow(count) {
+    lines = List.filled_by(count, at => kinds[choice / 6.pow(at) % 6])
+    ending = lines.find_where(line => line == ".end" or line == ".cut")
+    is_in_order = match lines {
+      [".dialect none", ..] => lines[1..].all(line => line == ".bytes 00")
+      [".dialect wren", ..] => ending is some(at)
+        and lines[1..at].all(line => line == "10 A")
+        and lines[at + 1..].all(line => line == ".bytes 00")
+      else => false
+    }
+
+    expect (mistake_in(lines.join("\n")) is none) == is_in_order
+  }
 }

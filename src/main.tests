@@ -1,6 +1,6 @@
 // These tests run the real main on a simulated machine.
 import server/scenarios { CommandResult, check_all_or_nothing, read_file, read_file_bytes }
-import server/scenarios { becomes_true, run_command, start_command, write_file }
+import server/scenarios { becomes_true, run_command, start_command, wait, write_file }
 
 const program: [u8] = [0xB1, 0x2D, 'W', 0, 10, 5, 0x95, '"', 0x95, 'I', '"', 0xFF, 0xFF]
 const listing = """
@@ -40,6 +40,40 @@ test "a mistake in a listing exits with 1, and leaves the output as it was" with
     expect run_command("tokenize -o hi.prg", input: ".dialect wren\n10 PRINT \{\n.end\n")
       == CommandResult { exit_code: 1, stderr }
     expect read_file_bytes("hi.prg") == program
+  })
+}
+
+test "a mistake after a lot of output still leaves the file as it was" with scenarios {
+  with_tool(() => {
+    write_file("long.lst", ".dialect wren\n" + "10 {"X".repeat(255)}\n".repeat(1000))
+    stderr = "relist: line 1002, column 1: the listing stops before its .end\n"
+    expect run_command("tokenize long.lst -o {each("hi.prg", "new.prg")}")
+      == CommandResult { exit_code: 1, stderr }
+    expect read_file_bytes("hi.prg") == program and read_file_bytes("new.prg") is none
+  })
+}
+
+// Runs the command on a pipe that gives it one byte at a time.
+fn trickled(command: Str, input: [u8]) -> List<u8> {
+  process = start_command(command)
+  for byte in input {
+    process.type_bytes([byte])
+    wait(1ms)
+  }
+
+  process.close_input()
+  expect process.wait_for_exit(1m) == 0
+  process.stdout_bytes()
+}
+
+// The proofs of the round trip stop short of the loop that reads and writes.
+test "a file that ends anywhere comes back through the command" with scenarios {
+  file = concat([program, "HI"])[..each(0..=program.size + 2)]
+  with_tool(() => {
+    text = trickled("list", file)
+    expect run_command("list", input: file).stdout.bytes == text
+    expect trickled("tokenize", text) == file
+    expect trickled("tokenize", text[..text.size - 1]) == file
   })
 }
 
