@@ -36,7 +36,6 @@ pub FromListing is Converter {
 
     var used: Size = 0
     while input[used..].find('\n') is some(size) {
-      invariant used <= input.size and (old out).is_prefix_of(out)
       invariant if is_covered {
         not @is_in_long_comment
           and whole == after_bytes(out[old out.size..], read_lines(@stage, input[used..]))
@@ -79,7 +78,6 @@ fn FromListing.read_line(edit self, raw_line: [u8], edit out: List<u8>) fails Ba
     succeeds and takes(step, @stage, old out, out)
   }
 
-  proof unfold file_syntax.read_line(@stage, raw_line)
   unmarked = if @line_number == 1 { without_byte_order_mark(raw_line) } else { raw_line }
   if @is_in_long_comment or unmarked is [';', ..] { return }
   if raw_line.size > max_line_size {
@@ -111,7 +109,6 @@ fn FromListing.read_program_line(edit self, line: [u8], edit out: List<u8>) fail
     succeeds and out == old out + bytes
   }
 
-  proof unfold file_syntax.program_line(@stage, line)
   :lines(dialect) = @stage else fail Mistake { offset: 0, problem: @misplaced() }
   digits = line[..line.find_or_end(' ')]
   number = digits.parse_digits_max(10, end_marker - 1)
@@ -133,7 +130,6 @@ fn FromListing.read_directive(edit self, line: [u8], edit out: List<u8>) fails P
     succeeds and takes(step, @stage, old out, out)
   }
 
-  proof unfold file_syntax.directive(@stage, line)
   name_size = line.find_where(c => c.is_space()) else line.size
   operands = line[name_size..].trim()
   match line[..name_size] {
@@ -160,7 +156,6 @@ fn read_hex(operands: [u8], edit out: List<u8>) fails Problem {
   claim if whole is some(bytes) { succeeds and out == old out + bytes }
 
   for word in operands.words() {
-    invariant (old out).is_prefix_of(out)
     invariant if whole is some(bytes) {
       file_syntax.hex_values(_rest.remaining()) is some(left) and out + left == old out + bytes
     }

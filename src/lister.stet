@@ -56,6 +56,7 @@ pub fn Lister.list(edit self, tables: Tables, body: [u8]) {
 
   var mode = Mode.code
   for at, byte in body {
+    // The mode can't be further into a keyword or a number than the line is long.
     invariant mode.depth() <= at and are_possible(@modes[..at])
     invariant mode == tables.mode_after(:code, body[..at])
     invariant every i in 0..at { @modes[i] == tables.mode_after(:code, body[..i]) }
@@ -73,15 +74,21 @@ pub fn Lister.list(edit self, tables: Tables, body: [u8]) {
   while end > 0 {
     // There's always room for the widest text of the bytes that are left.
     invariant 0 <= end <= body.size and @start >= max_text_per_byte * end
+
+    // The text so far stands for the bytes that are done, and more text to its left can't change
+    // that.
     invariant bytes_of(tables, tables.mode_after(:code, body[..end]), @line_text()) == body[end..]
-    invariant is_printable(@line_text())
     invariant leaves_text_alone(tables, body, end, @line_text())
 
     spec before = @line_text()
     spec last_end = end
     end -= @write_last_piece(tables, body[..end])
-    proof extends_line(tables, body, end, last_end, before, @line_text())
-    proof extends_text(tables, body, end, last_end, before, @line_text())
+
+    // The new piece keeps the round trip, and the rule about strings.
+    proof {
+      extends_line(tables, body, end, last_end, before, @line_text())
+      extends_text(tables, body, end, last_end, before, @line_text())
+    }
   }
 }
 
@@ -137,7 +144,6 @@ inline fn Lister.write_last_piece(edit self, tables: Tables, bytes: [u8]) -> Int
     if is_plain(byte) { reads_character(tables, @modes[at], byte, rest) }
   }
 
-  prove bytes[at..] == [byte]
   match tables.role(@modes[at], byte) {
     :character => {
       // A space at the end of a line can't be seen, and editors drop it.
@@ -169,12 +175,10 @@ inline fn Lister.write_last_piece(edit self, tables: Tables, bytes: [u8]) -> Int
         u16(0xFF00 + byte),
         rest,
       )
-      prove bytes[at - 1..] == token_bytes(u16(0xFF00 + byte))
       @write_keyword(tables, tables.letters_of(true, byte))
       2
     }
     :byte_number => {
-      prove bytes[at - 1..] == [byte_marker, byte]
       proof reads_number(tables, byte, rest)
       proof reads_number_escape(tables, @modes[at - 1], '#', byte, bytes[at - 1..], rest)
       if not @write_plain_number(byte, at - 1) { @write_number_escape('#', byte) }
@@ -182,7 +186,6 @@ inline fn Lister.write_last_piece(edit self, tables: Tables, bytes: [u8]) -> Int
     }
     :word_number => @write_word(tables, bytes)
     :opaque => {
-      proof reads_hex(tables, @modes[at], byte, rest)
       @has_hex_escapes = true
       @write_all(['{', '$', hex_digit(byte >> 4), hex_digit(byte & 15), '}'])
       1
@@ -207,10 +210,8 @@ inline fn Lister.write_keyword(edit self, tables: Tables, letters: Letters) {
   claim @start >= old @start - max_text_per_byte
   claim @line_text() == keyword_text(tables, letters.text(), old @line_text()) + old @line_text()
 
-  spec rest = @line_text()
   @text[@start - max_keyword_size..@start].copy_from(letters.padded)
   @start -= letters.size
-  prove @line_text() == letters.text() + rest
   if tables.trie.longest_match(@line_text())?.size != Int(letters.size) {
     @escape_untypable(letters.size)
   }
@@ -235,7 +236,6 @@ fn Lister.write_word(edit self, tables: Tables, bytes: [u8]) -> Int {
   proof {
     modes.entry_is_fair(tables, @modes[marker_at + 1], bytes[marker_at + 1])
     modes.entry_is_fair(tables, @modes[marker_at], bytes[marker_at])
-    prove bytes[marker_at..] == word_bytes(value)
     reads_number(tables, value, @line_text())
     reads_number_escape(tables, @modes[marker_at], '=', value, bytes[marker_at..], @line_text())
   }
@@ -244,7 +244,6 @@ fn Lister.write_word(edit self, tables: Tables, bytes: [u8]) -> Int {
     if value > 0xFF and @write_plain_number(value, marker_at) { return 3 }
   } else if shown_number(bytes[..marker_at], @modes[..marker_at]) is some(shown) {
     if shown.value == value and @write_plain_number(value, marker_at - shown.size) {
-      prove bytes[marker_at - shown.size..] == decimal(value) + word_bytes(value)
       return shown.size + 3
     }
   }
@@ -264,9 +263,6 @@ pub fn shown_number(bytes: [u8], modes: [Mode]) -> Number? {
 
   var first = bytes.size
   while first > 0 and bytes[first - 1].is_digit() {
-    invariant 0 <= first <= bytes.size and every i in first..bytes.size { bytes[i].is_digit() }
-    invariant every i in first..bytes.size { modes[i] == :name }
-
     first -= 1
     if modes[first] != :name { break }
   }
@@ -326,10 +322,8 @@ inline fn Lister.write_digits(edit self, value: u16) {
   claim old @start - max_digits <= @start < old @start
 
   var rest = value
-  for _done in 0..max_digits {
+  for _ in 0..max_digits {
     invariant decimal(rest) + @line_text() == decimal(value) + old @line_text()
-    invariant @start == old @start - _done and _done < max_digits
-    invariant rest < [100_000, 10_000, 1000, 100, 10][_done]
 
     @write('0' + u8(rest % 10))
     rest /= 10

@@ -300,9 +300,6 @@ pub proof fn entry_is_fair(tables: Tables, mode: Mode, byte: u8) {
   claim if mode == :code and byte.is_digit() and tables.numbers != :digits { role == :digit }
   claim is_fair_step(tables.numbers, mode, byte, tables.next_mode(mode, byte))
   claim follows_quotes(mode, byte, tables.next_mode(mode, byte))
-
-  prove Mode.all[Int(mode)] == mode
-  prove is_fair_role(tables.numbers, tables.trie, tables.roles, tables.letters, mode, byte)
 }
 
 pub proof fn modes_join(tables: Tables, mode: Mode, first: [u8], second: [u8]) {
@@ -325,15 +322,6 @@ pub proof fn only_markers_hide_quotes(tables: Tables, bytes: [u8]) {
   claim if tables.mode_after(:code, bytes).depth() > 0 {
     bytes is [.., 0x0E | 0x0F | 0xFF] | [.., 0x0E, _]
   }
-
-  last = bytes.size - 1
-  if last >= 0 {
-    entry_is_fair(tables, tables.mode_after(:code, bytes[..last]), bytes[last])
-  }
-
-  if last >= 1 {
-    entry_is_fair(tables, tables.mode_after(:code, bytes[..last - 1]), bytes[last - 1])
-  }
 }
 
 // Outside a remark, a byte is in a string just if an odd number of quotes come before it.
@@ -344,6 +332,5 @@ pub proof fn strings_are_between_quotes(tables: Tables, bytes: [u8]) {
   if bytes.last() is some(last) {
     before = bytes[..bytes.size - 1]
     strings_are_between_quotes(tables, before)
-    entry_is_fair(tables, tables.mode_after(:code, before), last)
   }
 }

@@ -18,7 +18,6 @@ pub inline fn leading_number(text: [u8]) -> Number? {
     invariant size <= min(digit_count(text), max_digits) and value <= 0xFFFF
     invariant value == value_of_digits(text[..size], 10)
 
-    proof valued_on(text[..digit_count(text)], 10, size + 1)
     value = value * 10 + (text[size] - '0')
     size += 1
     if size > max_digits or value > 0xFFFF { return none }
@@ -54,13 +53,10 @@ pub proof fn whole_number(digits: [u8]) {
   claim if number_size(digits) > 0 {
     number_size(digits) == digits.size and digits == decimal(value_of_digits(digits, 10))
   }
-
-  unfold number_size(digits)
-  one_decimal(digits)
 }
 
 pub proof fn short_decimal(value: u16) {
-  claim 1 <= decimal(value).size <= max_digits by { unfold decimal(value) 6 }
+  claim 1 <= decimal(value).size <= max_digits
   claim every c in decimal(value) { c.is_digit() }
 }
 

@@ -77,11 +77,9 @@ fn restored(listing: [u8], pieces: [Size]) -> List<u8> {
     invariant turn <= pieces.size or (used == listing.size and converter.stage == :raw_bytes)
 
     arrived = min(arrived + (pieces.get(turn) else listing.size), listing.size)
-    prove listing[used..] == listing[used..arrived] + listing[arrived..]
     proof file_syntax.read_in_two(converter.stage, listing[used..arrived], listing[arrived..])
     var out = List<u8>()
     used += converter.feed(listing[used..arrived], edit out)
-    prove listing[used..] == listing[used..arrived] + listing[arrived..]
     file.append(out)
   }
 

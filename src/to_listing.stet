@@ -98,7 +98,6 @@ fn ToListing.list_signature(edit self, input: [u8], edit out: List<u8>) -> Size 
   }
 
   proof reads_dialect(dialect.name)
-  prove input[..signature_size] == dialect.signature
   proof one_line(
     out,
     ".dialect ".bytes + dialect.name.bytes,
@@ -114,8 +113,6 @@ fn ToListing.list_signature(edit self, input: [u8], edit out: List<u8>) -> Size 
 fn ToListing.list_unknown_dialect(edit self, edit out: List<u8>) {
   claim adds_lines(old out, out, :start, :raw_bytes, []) and @stage == :raw_bytes
 
-  proof reads_dialect("none")
-  proof one_line(out, ".dialect ".bytes + "none".bytes, :start, :raw_bytes, [])
   out.extend(".dialect none\n")
   prove adds_lines(old out, out, :start, :raw_bytes, [])
   write_note("the file doesn't start with any dialect's signature", edit out)
@@ -135,6 +132,8 @@ fn ToListing.list_lines(edit self, dialect: Dialect, input: [u8], edit out: List
   var used: Size = 0
   while input.be16(used) is some(number) {
     invariant used <= input.size and @stage == :lines(dialect)
+
+    // What's been written stands for the input that's been used.
     invariant adds_lines(old out, out, stage, stage, input[..used])
 
     spec before = out
@@ -157,8 +156,6 @@ fn ToListing.list_lines(edit self, dialect: Dialect, input: [u8], edit out: List
     @list_line(tables, number, body, edit out)
     proof {
       reads_program_line(dialect, number, @lister.line_text(), body)
-      prove input[used..end] == [u8(number / 256), u8(number % 256), u8(body.size)] + body
-      one_line(before, numbered(number, @lister.line_text()), stage, stage, input[used..end])
       next_lines(old out, before, out, stage, stage, stage, input, used, end)
     }
 
@@ -197,8 +194,6 @@ fn ToListing.list_cut(edit self, dialect: Dialect, rest: [u8], edit out: List<u8
 
   if rest.size > line_header_size + max_body_size { panic("feed lists every whole line") }
 
-  proof reads_ending(dialect)
-  proof one_line(out, ".cut", :lines(dialect), :raw_bytes, [])
   out.extend(".cut\n")
   prove adds_lines(old out, out, :lines(dialect), :raw_bytes, [])
   spec before = out
@@ -209,7 +204,6 @@ fn ToListing.list_cut(edit self, dialect: Dialect, rest: [u8], edit out: List<u8
       short_decimal(rest.load_be16(0))
       shown = numbered(rest.load_be16(0), @lister.line_text())
       one_comment(before, "; note: the file stops in this line: ".bytes + shown)
-      prove adds_comments(before, out)
     }
   } else {
     write_note("the file stops before its end marker", edit out)
@@ -221,7 +215,6 @@ fn write_note(note: Str, edit out: List<u8>) {
   proved require is_printable(note) and note.size <= tricks.max_note_size
   claim adds_comments(old out, out)
 
-  proof one_comment(out, "; note: ".bytes + note.bytes)
   out.extend("; note: {note}\n")
 }
 
@@ -233,16 +226,12 @@ fn ToListing.list_full_rows(edit self, input: [u8], edit out: List<u8>) -> Size 
   claim adds_lines(old out, out, :raw_bytes, :raw_bytes, input[..result])
 
   if @stage == :just_ended and not input.is_empty() {
-    prove adds_lines(old out, out, :raw_bytes, :raw_bytes, [])
     write_note("there are bytes after the end of the program", edit out)
     @stage = :raw_bytes
   }
 
-  prove adds_lines(old out, out, :raw_bytes, :raw_bytes, [])
   size = input.size - input.size % bytes_per_row
-  spec before = out
   list_rows(input[..size], edit out)
-  proof more_lines(old out, before, out, :raw_bytes, :raw_bytes, :raw_bytes, [], input[..size])
   size
 }
 
@@ -251,8 +240,6 @@ fn list_rows(bytes: [u8], edit out: List<u8>) {
 
   var used: Size = 0
   while used < bytes.size {
-    invariant used <= bytes.size and adds_lines(old out, out, :raw_bytes, :raw_bytes, bytes[..used])
-
     end = min(used + bytes_per_row, bytes.size)
     spec before = out
     list_row(bytes[used..end], edit out)
@@ -267,23 +254,12 @@ fn list_row(row: [u8], edit out: List<u8>) {
 
   var hex = [u8(' '); 3 * bytes_per_row], shown = [u8('.'); bytes_per_row]
   for at, byte in row {
-    invariant has_hex(hex, row[..at]) and every i in 3 * at..hex.size { hex[i] == ' ' }
-    invariant every c in hex { c is ' ' | '0'..='9' | 'A'..='F' }
-    invariant is_printable(shown)
-
     hex[3 * at + 1] = hex_digit(byte >> 4)
     hex[3 * at + 2] = hex_digit(byte & 15)
     if byte is ' '..='~' { shown[at] = byte }
   }
 
   proof reads_row(row, hex, shown[..row.size])
-  proof one_line(
-    out,
-    ".bytes".bytes + hex + "  ; |".bytes + shown[..row.size] + ['|'],
-    :raw_bytes,
-    :raw_bytes,
-    row,
-  )
   out.extend(".bytes")
   out.extend(hex)
   out.extend("  ; |")

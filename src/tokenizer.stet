@@ -36,7 +36,6 @@ pub fn tokenize(tables: Tables, text: [u8], edit body: BodyBuffer) -> BodySize f
   var mode = Mode.code
   var at: Size = 0, size: BodySize = 0
   while at < text.size {
-    invariant at <= text.size
     invariant if bytes_of(tables, mode, text[at..]) is some(rest) {
       whole == body[..size] + rest
     } else {
@@ -48,11 +47,8 @@ pub fn tokenize(tables: Tables, text: [u8], edit body: BodyBuffer) -> BodySize f
     }
 
     end = BodySize.of(size + piece.size) else fail Mistake { offset: at, problem: :body_too_long }
-    spec done = body[..size]
     spec first_mode = mode
     body.store_le64(size, piece.bytes)
-    prove body[..size] == done and piece.holds(body[size..end])
-    prove first_piece(tables, mode, text[at..]) is some(it) and it.bytes == body[size..end]
     for _k, byte in body[size..end] {
       invariant mode == tables.mode_after(first_mode, body[size..size + _k])
 
@@ -74,7 +70,6 @@ inline fn next_piece(tables: Tables, mode: Mode, text: [u8]) -> Piece fails Prob
     first_piece(tables, mode, text) is none
   }
 
-  proof unfold first_piece(tables, mode, text)
   first = text[0]
   if first == '{' { return escape(tables, text) }
   if not is_plain(first) { fail Problem.unprintable }
@@ -150,7 +145,6 @@ fn escape(tables: Tables, text: [u8]) -> Piece fails Problem {
   if text is [_, c, '}', ..] and c is ' '..='~' { return Piece { bytes: c, size: 1, text_size: 3 } }
   (inside, some(_)) = text[1..].cut('}') else fail Problem.unclosed_escape
   text_size = inside.size + 2
-  proof unfold syntax.escaped_bytes(tables, inside)
   match inside {
     ['$', ..] => {
       byte = hex_byte(inside[1..]) else fail Problem.unknown_escape

@@ -30,19 +30,12 @@ pub fn write_notes(tables: Tables, lister: Lister, number: u16, body: [u8], edit
   modes = lister.modes[..body.size]
   var found = [false; Trick.all.size], false_numbers = 0
   for at, byte in body {
-    invariant adds_comments(old out, out)
-
     role = tables.role(modes[at], byte)
     if role == :opaque and trick_of(tables, modes[at], byte) is some(trick) {
       found[Int(trick)] = true
     } else if role == :word_number and tables.numbers == :shadowed {
       value = body.load_le16(at - 1)
       if shown_number(body[..at - 2], modes[..at - 2]) is some(shown) and shown.value != value {
-        proof {
-          short_decimal(shown.value)
-          short_decimal(value)
-        }
-
         write_note(number, "a number is shown as {shown.value}, but its value is {value}", edit out)
         false_numbers += 1
       }
@@ -50,8 +43,6 @@ pub fn write_notes(tables: Tables, lister: Lister, number: u16, body: [u8], edit
   }
 
   for trick in Trick.all {
-    invariant adds_comments(old out, out)
-
     if not found[Int(trick)] { continue }
     detail = if trick == :backspace { "|{screen_text(tables, number, body, modes)}|" } else { "" }
     write_note(number, trick.note + detail, edit out)
@@ -70,11 +61,6 @@ pub fn write_note(number: u16, note: Str, edit out: List<u8>) {
   proved require is_printable(note) and note.size <= max_note_size
   claim adds_comments(old out, out)
 
-  proof short_decimal(number)
-  proof file_syntax.one_comment(
-    out,
-    "; note on line ".bytes + decimal(number) + ": ".bytes + note.bytes,
-  )
   out.extend("; note on line ")
   out.extend_number(number, 10)
   out.extend(": ")
@@ -104,7 +90,6 @@ fn screen_text(tables: Tables, number: u16, body: [u8], modes: [Mode]) -> Text {
   proved require modes.size == body.size and are_possible(modes)
   claim is_printable(result) and result.size <= 6 + 8 * body.size
 
-  proof short_decimal(number)
   var screen = concat(["{number} "])
   for at, byte in body {
     invariant is_printable(screen) and screen.size <= 6 + 8 * at
@@ -112,7 +97,6 @@ fn screen_text(tables: Tables, number: u16, body: [u8], modes: [Mode]) -> Text {
     mode = modes[at]
     proof {
       entry_is_fair(tables, mode, byte)
-      short_decimal(byte)
       if at > 0 { short_decimal(body.load_le16(at - 1)) }
     }
 
@@ -131,6 +115,5 @@ fn screen_text(tables: Tables, number: u16, body: [u8], modes: [Mode]) -> Text {
     }
   }
 
-  proof utf8_ascii(screen)
   screen.utf8_lossy()
 }

@@ -46,10 +46,8 @@ pub inline fn Trie.longest_match(self, text: [u8]) -> Match? {
   for at in 0..min(text.size, max_keyword_size) {
     invariant node == @node_after(text[..at]) and (at == 0 or node != root)
     invariant size == @longest_within(text, at)
-    invariant size == 0 or token == @token_of(text[..size])
 
     node = @child(node, text[at])
-    prove node == @node_after(text[..at + 1])
     if node == root {
       proof dead_end(self, text, at, min(text.size, max_keyword_size))
       break

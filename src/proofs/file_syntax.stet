@@ -6,16 +6,11 @@ pub proof fn first_line(line: [u8], rest: [u8]) {
 
   spec text = line + ['\n'] + rest
   claim text.find('\n') == line.size and text[..line.size] == line and text[line.size + 1..] == rest
-
-  prove text[line.size] == '\n'
 }
 
 pub proof fn one_comment(before: [u8], line: [u8]) {
   require line is [';', ..] and is_tidy(line)
   claim adds_comments(before, before + line + ['\n'])
-
-  first_line(line, [])
-  prove (before + line + ['\n'])[before.size..] == line + ['\n'] + []
 }
 
 proof fn comments_join(first: [u8], second: [u8]) {
@@ -23,21 +18,14 @@ proof fn comments_join(first: [u8], second: [u8]) {
   decreases first.size
   claim are_comments(first + second)
 
-  if first.find('\n') is some(size) {
-    prove first + second == first[..size] + ['\n'] + (first[size + 1..] + second)
-    first_line(first[..size], first[size + 1..] + second)
-    comments_join(first[size + 1..], second)
-  }
+  if first.find('\n') is some(size) { comments_join(first[size + 1..], second) }
 }
 
 pub proof fn more_comments(a: [u8], b: [u8], c: [u8]) {
   about adds_comments(a, b), adds_comments(b, c)
   claim if adds_comments(a, b) and adds_comments(b, c) { adds_comments(a, c) }
 
-  if adds_comments(a, b) and adds_comments(b, c) {
-    prove c[a.size..] == b[a.size..] + c[b.size..]
-    comments_join(b[a.size..], c[b.size..])
-  }
+  if adds_comments(a, b) and adds_comments(b, c) { comments_join(b[a.size..], c[b.size..]) }
 }
 
 // It makes no difference where the text is cut into pieces.
@@ -53,12 +41,9 @@ pub proof fn read_in_two(stage: Stage, first: [u8], second: [u8]) {
   text = first + second
   if first.find('\n') is some(size) {
     prove text[size] == '\n' and text.find('\n') == size
-    prove text[..size] == first[..size] and text[size + 1..] == first[size + 1..] + second
     if read_line(stage, first[..size]) is some(step) {
       read_in_two(step.stage, first[size + 1..], second)
     }
-  } else {
-    prove if text.find('\n') is some(size) { size >= first.size }
   }
 }
 
@@ -67,11 +52,6 @@ pub proof fn one_line(before: [u8], line: [u8], from: Stage, to: Stage, bytes: [
 
   spec after = before + line + ['\n']
   claim adds_lines(before, after, from, to, bytes)
-
-  first_line(line, [])
-  prove after[before.size..] == line + ['\n'] + []
-  prove stands_for(line + ['\n'] + [], from, to, bytes)
-  unfold adds_lines(before, after, from, to, bytes)
 }
 
 pub proof fn more_lines(
@@ -87,10 +67,6 @@ pub proof fn more_lines(
   require adds_lines(a, b, from, middle, first), adds_lines(b, c, middle, to, second)
   claim adds_lines(a, c, from, to, first + second)
 
-  unfold adds_lines(a, b, from, middle, first)
-  unfold adds_lines(b, c, middle, to, second)
-  unfold adds_lines(a, c, from, to, first + second)
-  prove c[a.size..] == b[a.size..] + c[b.size..]
   read_in_two(from, b[a.size..], c[b.size..])
 }
 
@@ -112,7 +88,6 @@ pub proof fn next_lines(
   claim adds_lines(a, c, from, to, input[..end])
 
   more_lines(a, b, c, from, middle, to, input[..used], input[used..end])
-  prove input[..end] == input[..used] + input[used..end]
 }
 
 // The same, when the new lines were written to an empty buffer.
@@ -129,11 +104,6 @@ pub proof fn next_piece(
   require adds_lines([], listing, :start, middle, file[..used]),
     adds_lines([], piece, middle, to, file[used..end])
   claim adds_lines([], listing + piece, :start, to, file[..end])
-
-  unfold adds_lines([], piece, middle, to, file[used..end])
-  unfold adds_lines(listing, listing + piece, middle, to, file[used..end])
-  prove (listing + piece)[listing.size..] == piece[0..]
-  next_lines([], listing, listing + piece, :start, middle, to, file, used, end)
 }
 
 proof fn comments_are_skipped(text: [u8], stage: Stage) {
@@ -141,10 +111,7 @@ proof fn comments_are_skipped(text: [u8], stage: Stage) {
   decreases text.size
   claim stands_for(text, stage, stage, [])
 
-  if text.find('\n') is some(size) {
-    unfold read_line(stage, text[..size])
-    comments_are_skipped(text[size + 1..], stage)
-  }
+  if text.find('\n') is some(size) { comments_are_skipped(text[size + 1..], stage) }
 }
 
 // Comments after some lines change nothing.
@@ -154,9 +121,7 @@ pub proof fn then_comments(a: [u8], b: [u8], c: [u8], from: Stage, to: Stage, by
   claim if is_chain { adds_lines(a, c, from, to, bytes) }
 
   if is_chain {
-    unfold adds_comments(b, c)
     comments_are_skipped(c[b.size..], to)
-    prove adds_lines(b, c, to, to, []) by { unfold adds_lines(b, c, to, to, []) }
     more_lines(a, b, c, from, to, to, bytes, [])
   }
 }
@@ -168,6 +133,5 @@ proof fn lines_are_ascii(text: [u8], stage: Stage) {
 
   if text.find('\n') is some(size) and read_line(stage, text[..size]) is some(step) {
     lines_are_ascii(text[size + 1..], step.stage)
-    prove text == text[..size] + ['\n'] + text[size + 1..]
   }
 }

@@ -11,44 +11,11 @@ proof fn reads_character(tables: Tables, mode: Mode, c: u8, rest: [u8]) {
       and (role != :digit or number_size([c] + rest) == 0) {
     adds_piece(tables, mode, [c], rest, [c] + rest)
   }
-
-  unfold first_piece(tables, mode, [c] + rest)
-  unfold first_piece(tables, mode, braced([c]) + rest)
-}
-
-proof fn reads_escape(tables: Tables, mode: Mode, inside: [u8], bytes: [u8], rest: [u8]) {
-  require inside.size >= 2,
-    is_printable(inside),
-    every c in inside { c != '}' },
-    escaped_bytes(tables, inside) == bytes
-  claim adds_piece(tables, mode, bytes, rest, braced(inside) + rest)
-
-  text = braced(inside) + rest
-  prove text[2] == inside[1] and text[1..][inside.size] == '}'
-  prove text[1..].find('}') == inside.size
-  prove text[1..1 + inside.size] == inside
-  unfold first_piece(tables, mode, text)
-}
-
-proof fn reads_hex(tables: Tables, mode: Mode, byte: u8, rest: [u8]) {
-  spec inside = ['$', hex_digit(byte >> 4), hex_digit(byte & 15)]
-  claim adds_piece(tables, mode, [byte], rest, braced(inside) + rest)
-
-  prove escaped_bytes(tables, inside) == [byte] by { unfold escaped_bytes(tables, inside) }
-  reads_escape(tables, mode, inside, [byte], rest)
 }
 
 proof fn reads_keyword(tables: Tables, mode: Mode, word: [u8], token: Token, rest: [u8]) {
   require mode is :code | :name, tables.spells(word, token)
   claim adds_piece(tables, mode, token_bytes(token), rest, keyword_text(tables, word, rest) + rest)
-
-  if tables.trie.keyword_size(word + rest) == word.size {
-    prove (word + rest)[..word.size] == word
-    unfold first_piece(tables, mode, word + rest)
-  } else {
-    unfold escaped_bytes(tables, word)
-    reads_escape(tables, mode, word, token_bytes(token), rest)
-  }
 }
 
 proof fn reads_number_escape(
@@ -65,12 +32,6 @@ proof fn reads_number_escape(
       and bytes == [byte_marker, u8(value)])
     or (kind == '=' and tables.numbers != :digits and bytes == word_bytes(value))
   claim adds_piece(tables, mode, bytes, rest, braced([kind] + decimal(value)) + rest)
-
-  inside = [kind] + decimal(value)
-  number_reads_back(value, 0)
-  prove inside[1..] == decimal(value)
-  prove escaped_bytes(tables, inside) == bytes by { unfold escaped_bytes(tables, inside) }
-  reads_escape(tables, mode, inside, bytes, rest)
 }
 
 proof fn reads_number(tables: Tables, value: u16, rest: [u8]) {
@@ -82,11 +43,6 @@ proof fn reads_number(tables: Tables, value: u16, rest: [u8]) {
   claim if number_size(digits + rest) == digits.size {
     adds_piece(tables, :code, number_bytes(tables.numbers, digits), rest, digits + rest)
   }
-
-  number_reads_back(value, 0)
-  prove digits[0].is_digit() and (digits + rest)[..digits.size] == digits
-  modes.entry_is_fair(tables, :code, digits[0])
-  unfold first_piece(tables, :code, digits + rest)
 }
 
 // A piece before the text of `body[to..]` makes the text of `body[from..]`.
@@ -100,7 +56,6 @@ proof fn extends_line(tables: Tables, body: [u8], from: Int, to: Int, before: [u
   claim bytes_of(tables, mode, after) == body[from..]
   claim if is_printable(before) { is_printable(after) }
 
-  prove body[..to] == body[..from] + body[from..to]
   modes.modes_join(tables, :code, body[..from], body[from..to])
 }
 
@@ -118,6 +73,7 @@ spec fn leaves_text_alone(tables: Tables, body: [u8], from: Int, text: [u8]) -> 
   }
 }
 
+// The prover can do without this lemma, but only by a long search.
 proof fn extends_text(tables: Tables, body: [u8], from: Int, to: Int, before: [u8], after: [u8]) {
   require 0 <= from < to <= body.size
 
@@ -133,14 +89,5 @@ proof fn extends_text(tables: Tables, body: [u8], from: Int, to: Int, before: [u
 
   claim leaves_text_alone(tables, body, from, after)
 
-  prove body[..to] == body[..from] + body[from..to]
   modes.modes_join(tables, :code, body[..from], body[from..to])
-  prove every at in from..to {
-    text_for(tables, mode, after, at - from) == after[..after.size - before.size]
-  }
-
-  prove every at in to..body.size {
-    text_for(tables, mode, after, at - from)
-      == text_for(tables, tables.mode_after(:code, body[..to]), before, at - to)
-  }
 }
