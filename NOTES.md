@@ -17,6 +17,7 @@
 5. Memory doesn't grow with the input, and no input crashes the command.
 6. A mistake in a listing is reported and never guessed at, and a run that fails leaves the file
    that `-o` names as it was.
+7. A keyword's bytes never change, or old files and old listings would be converted differently.
 
 ## Other rules
 - A listing with no `.end` or `.cut` is refused, so one that lost its tail can't pass for a program.

@@ -29,7 +29,7 @@ is written completely or not at all. The exit code is 1 for a mistake in a listi
 with its line and column, and 2 for wrong arguments or a file that can't be read or written.
 
 On a 2 GB input, each command used about 1 MB of memory and read about 100 MB a second. The most
-memory seen was 2.5 MB, for a file with a note on every line.
+memory seen was 4.5 MB, for a file with several notes on every line.
 
 ## Program files
 A file is the bytes `B1 2D` and the dialect's letter, then its lines, and then `FF FF`. A line is its
@@ -71,18 +71,39 @@ short or has no signature.
 
 ## What's proved, and what's only tested
 Proved, for every input:
-- A byte that's found to be in a string, a remark or DATA is written as itself or in hex, and never
-  as a keyword. Finding where those start and end is only tested.
-- Neither direction holds over more than one line's worth of input from one read to the next, and
-  converting a line's body allocates nothing. The memory of the whole command is only measured.
-- No index, shift or sum in this program's own code can fail, apart from counts that would need 2^63
-  steps to overflow. One assumption is checked as it runs: that no whole line is left unlisted when
-  the input ends.
+- **Any file comes back byte for byte from its listing,** however damaged it is, and whatever pieces
+  the file and the listing arrive in. Neither conversion fails, panics or runs forever on the way.
+  See `file_comes_back` in src/round_trip.stet. That calls the two converters from a loop of its own,
+  so the command's loop in src/streaming.stet, and its reading and writing, are only tested.
+- **No byte between quotes is expanded.** In a line's text, a byte that has an odd number of quotes
+  before it is written as itself or in hex, and in hex if it's above 127. A `22` that's part of an
+  embedded number or a two-byte keyword doesn't count as a quote. The same goes for a byte that the
+  mode tables put in a remark or DATA, but where those start and end is only tested.
+- **A listing has only printable ASCII and line feeds,** and a note can't be read as anything but a
+  comment.
+- **A line's text is tokenized as src/syntax.stet says,** and refused just if that finds a mistake
+  in it or it takes more than 255 bytes. That spec uses the program's own mode tables and prefix
+  tree, so which keywords there are, and which bytes they have, is only tested.
+- **Nothing piles up from one read to the next.** A converter has a fixed size, at most 4096 bytes of
+  input are held over, and the output buffer is empty before each piece of input is converted.
+  Converting a line's body allocates nothing. The memory of the whole command is only measured, by
+  slow/memory.py, which the gate doesn't run.
+- **No index, shift or sum in this program's own code can fail,** apart from counts that would need
+  2^63 steps to overflow.
+
+Checked as the program is built, on every entry of each dialect's tables: that each keyword's
+spelling is read as that keyword, that only a marker starts a longer keyword or a number, and that
+quotes open and close strings. The proofs rely on this, and a dialect that fails it stops the build.
+
+Checked as it runs: that the command's loop leaves no whole line unlisted when the input ends.
 
 Only tested:
-- The round trip. It's tried on every line of two bytes, every pair of keywords, generated odd lines
-  and files, input that arrives in pieces, and megabytes of noise through the built command.
-- That the escapes are right and that ordinary typed text gets none, against a plain tokenizer in
-  src/model.tests that follows this page.
-- The notes, the error messages, that a listing is printable ASCII, and that a failed run leaves its
-  output file alone.
+- That the formats are the ones on this page, and stay so. src/keywords.tests pins the bytes of every
+  keyword. A plain tokenizer in src/model.tests, which uses those lists and none of the program's
+  code, is compared with every entry of the mode tables and with the listings of generated lines.
+- That ordinary typed text gets no escapes, and that a space at the end of a line gets one.
+- That each trick gets its note. Every byte is tried in code and in each kind of text.
+- That a misplaced `.end` and other mistakes outside a line's text are refused, what the error
+  messages say, and that what an editor adds, such as CR LF, is ignored.
+- The command itself: files that end at any byte and arrive a byte at a time, megabytes of noise,
+  output that keeps up with the input, and that a failed run leaves its output file alone.
