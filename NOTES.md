@@ -27,7 +27,8 @@
 - A listing may have CR LF line ends, blank lines and a byte-order mark. Spaces at the end of a
   program line are kept. A line that doesn't start with `;` can have at most 4096 bytes.
 - An escaped byte changes the mode as the byte itself does, so `{$22}` opens a string.
-- `-o` is refused if it names the same file as the FILE operand.
+- A run is refused, with exit code 2, if its output is the same file as its input, whether they're
+  named or redirected. It can't tell where a pipe's bytes come from.
 - In a backspace's note, each backspace rubs out one character, even of the line's number, and a
   byte that isn't a character is shown as `?`.
 - A last line that's cut short is shown in a comment, with its escapes but no notes on its tricks.

@@ -22,8 +22,15 @@ Options is cli.Cli { out as "-o --out FILE" }
 
 type OutputIsInput {}
 
+// What's written to a terminal or a socket doesn't come back as input, so one of those can be both.
+fn would_change_input(input: Path, output: Path) -> Bool {
+  from = io.stat(input) else return false
+  to = io.stat(output) else return false
+  from.is_same_file(to) and from.kind is not (:char_device | :socket)
+}
+
 fn convert<C: Converter + Plain>(take converter: C, input: Path?, output: Path?) {
-  if input is some(from) and output is some(to) and io.is_same_file(from, to) {
+  if would_change_input(input else "/dev/stdin", output else "/dev/stdout") {
     fail OutputIsInput {}
   }
 
