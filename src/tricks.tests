@@ -30,6 +30,12 @@ test "a number that's shown as more than its value gets a note too" {
   expect notes(:magpie, ['9', '9', 0x0E, 3, 0]) == ["a number is shown as 99, but its value is 3"]
 }
 
+test "a number that lies gets its note even if typing it wouldn't embed it" {
+  shown = each("03", "3.", "3.0", ".5", "99.5", "65635")
+  expect notes(:magpie, concat([shown, [0x0E, 99, 0]]))
+    == ["a number is shown as {shown}, but its value is 99"]
+}
+
 // How the note on a line's last byte starts, from README.md, or none if it needs no note.
 fn expected_note(dialect: Dialect, is_in_text: Bool, byte: u8) -> Str? {
   is_keyword = keyword_lists[Int(dialect)].any(keyword => token_bytes(keyword)[0] == byte)
