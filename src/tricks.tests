@@ -36,6 +36,32 @@ test "a number that lies gets its note even if typing it wouldn't embed it" {
     == ["a number is shown as {shown}, but its value is 99"]
 }
 
+type Numeral = List<u8> where 1 <= it.size <= 7
+
+test "digits before an embedded number get a note just if they don't read as its value" (
+  before: Parts,
+  numeral: Numeral,
+  other_value: u16?,
+) {
+  shown = numeral.map(n => "00..0123456789"[n % 14]).utf8_lossy()
+  reading = "0{shown}".to_float()
+  value = other_value else u16.wrap(reading?.to_int() else 0)
+  head = model.body_of(:magpie, before)
+  place = model.place_after(:magpie, head)
+  is_false = place == :code and shown.bytes.any(c => c.is_digit()) and reading != F64(value)
+
+  // After a digit or a point, these would only be the end of a number.
+  if place == :other or (place == :name and head is [.., '0'..='9' | '.']) { return }
+  about_numbers = notes(:magpie, concat([head, shown, [0x0E], value.le_bytes()]))
+    .filter(note => note.starts_with("a number"))
+  var expected = notes(:magpie, head).filter(note => note.starts_with("a number"))
+  if is_false {
+    expected.push("a number is shown as {shown}, but its value is {value}")
+  }
+
+  expect about_numbers == expected
+}
+
 // How the note on a line's last byte starts, from README.md, or none if it needs no note.
 fn expected_note(dialect: Dialect, is_in_text: Bool, byte: u8) -> Str? {
   is_keyword = keyword_lists[Int(dialect)].any(keyword => token_bytes(keyword)[0] == byte)
