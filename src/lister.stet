@@ -253,7 +253,7 @@ fn Lister.write_word(edit self, tables: Tables, bytes: [u8]) -> Int {
 }
 
 // Finds the number in digits that the bytes end with, unless those digits are part of a name.
-pub fn shown_number(bytes: [u8], modes: [Mode]) -> Number? {
+fn shown_number(bytes: [u8], modes: [Mode]) -> Number? {
   require modes.size == bytes.size
   claim if result is some(number) {
     number.size <= bytes.size

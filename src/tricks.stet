@@ -1,7 +1,7 @@
 // Writes a note for each trick in a line. Notes are comments, so they don't affect the round trip.
 import ./file_syntax { adds_comments }
 import ./layout { max_body_size }
-import ./lister { Lister, are_possible, shown_number }
+import ./lister { Lister, are_possible }
 import ./modes { Mode, Tables, entry_is_fair }
 import ./numbers { short_decimal }
 import ./syntax { is_printable }
@@ -35,8 +35,10 @@ pub fn write_notes(tables: Tables, lister: Lister, number: u16, body: [u8], edit
       found[Int(trick)] = true
     } else if role == :word_number and tables.numbers == :shadowed {
       value = body.load_le16(at - 1)
-      if shown_number(body[..at - 2], modes[..at - 2]) is some(shown) and shown.value != value {
-        write_note(number, "a number is shown as {shown.value}, but its value is {value}", edit out)
+      if shown_numeral(body[..at - 2], modes[..at - 2]) is some(shown)
+          and not reads_as(shown, value) {
+        note = "a number is shown as {shown.utf8_lossy()}, but its value is {value}"
+        write_note(number, note, edit out)
         false_numbers += 1
       }
     }
@@ -66,6 +68,27 @@ pub fn write_note(number: u16, note: Str, edit out: List<u8>) {
   out.extend(": ")
   out.extend(note)
   out.push('\n')
+}
+
+// Finds the digits and points that the bytes end with, unless they're part of a name. To a reader
+// they're a number, even if the tokenizer wouldn't embed them.
+fn shown_numeral(bytes: [u8], modes: [Mode]) -> [u8]? {
+  require modes.size == bytes.size
+  claim if result is some(numeral) { is_printable(numeral) and numeral.size <= bytes.size }
+
+  var first = bytes.size
+  while first > 0 and bytes[first - 1] is '0'..='9' | '.' and modes[first - 1] is :code | :name {
+    first -= 1
+  }
+
+  numeral = bytes[first..]
+  if numeral.any(c => c.is_digit()) and modes[first] == :code { numeral } else { none }
+}
+
+fn reads_as(numeral: [u8], value: u16) -> Bool {
+  (whole, fraction) = numeral.cut('.')
+  whole_value = if whole.is_empty() { 0 } else { whole.parse_digits(10) }
+  whole_value == Int(value) and (fraction else []).all(c => c == '0')
 }
 
 // Says what a byte that has no spelling is up to. In text, one above 127 may just be a graphic.
