@@ -19,6 +19,10 @@ test "backspaces rub out letters, keywords, numbers and the line's own number" {
   expect notes(:magpie, ['8', 0x0E, 8, 0, '"', 0x80, 'X', 8]) == [shows(`10 8"?`)]
 }
 
+test "an unknown keyword of two bytes isn't shown as a character" {
+  expect notes(:heron, [0xFF, each(u8('A'), '{'), 'X', 8])[0] == shows("10 ?")
+}
+
 test "each number that lies gets a note" {
   expect notes(:magpie, ['1', '0', 0x0E, 20, 0, ',', '1', 0x0E, 1, 0, ',', '2', 0x0E, 0, 1]) == [
     "a number is shown as 10, but its value is 20",
