@@ -93,6 +93,24 @@ fn escape_bytes(dialect: Dialect, inside: Str) -> List<u8> {
 
 fn word_bytes(value: Int) -> List<u8> { [0x0E, u8(value % 256), u8(value / 256)] }
 
+// Between them, these starts of a line reach every mode of every dialect.
+pub const mode_heads: List<List<u8>> = [
+  [],
+  ['A'],
+  ['"'],
+  [0x0E],
+  [0x0E, 0],
+  [0x0F],
+  [0xFF],
+  [0x8E],
+  [0x92],
+  [0xC0],
+  [0x83],
+  [0x93],
+  [0x83, '"'],
+  [0x93, '"'],
+]
+
 // Random bytes seldom spell a keyword or a number, so lines are built from these.
 pub type Part =
   | token(u8)

@@ -43,26 +43,9 @@ table place_of(mode: Mode) -> Place {
   else                    => :other
 }
 
-// Between them, the heads reach every mode.
 test "every entry of the mode tables agrees with the model" {
   dialect = each(Dialect.all)
-  heads: List<List<u8>> = [
-    [],
-    ['A'],
-    ['"'],
-    [0x0E],
-    [0x0E, 0],
-    [0x0F],
-    [0xFF],
-    [0x8E],
-    [0x92],
-    [0xC0],
-    [0x83],
-    [0x93],
-    [0x83, '"'],
-    [0x93, '"'],
-  ]
-  for head in heads {
+  for head in model.mode_heads {
     for byte in 0..256 {
       for tail in ["", "A", "AA", ":", `"`, `"A`] {
         bytes = concat([head, [u8(byte)], tail])

@@ -23,6 +23,51 @@ test "an unknown keyword of two bytes isn't shown as a character" {
   expect notes(:heron, [0xFF, each(u8('A'), '{'), 'X', 8])[0] == shows("10 ?")
 }
 
+// What the screen shows for the piece that the bytes start with, and how many bytes that is.
+fn on_screen(dialect: Dialect, is_in_code: Bool, bytes: [u8]) -> (Text, Int) {
+  if is_in_code {
+    keywords = keyword_lists[Int(dialect)]
+    if keywords.first_where(keyword => bytes.starts_with(token_bytes(keyword))) is some(found) {
+      return (found.spelling, token_bytes(found).size)
+    }
+
+    match (dialect, bytes[0]) {
+      (:heron | :magpie, 0xFF) => return (if bytes.size > 1 { "?" } else { "" }, 2)
+      (:heron, 0x0F) => return (bytes.get(1).map(value => "{value}") else "", 2)
+      (:heron, 0x0E) => return (bytes.le16(1).map(value => "{value}") else "", 3)
+      (:magpie, 0x0E) => return ("", 3)
+      else => {}
+    }
+  }
+
+  (if bytes[0] is ' '..='~' { "{Char(bytes[0])}" } else { "?" }, 1)
+}
+
+// The line starts with a backspace, so that it has a note.
+fn expect_screen(dialect: Dialect, rest: [u8]) {
+  body = concat([[8], rest])
+  var screen = "10", at = 1
+  while at < body.size {
+    is_in_code = model.place_after(dialect, body[..at]) is :code | :name
+    (text, size) = on_screen(dialect, is_in_code, body[at..])
+    if body[at] == 8 { _ = screen.pop() } else { screen.add(text) }
+    at += size
+  }
+
+  expect notes(dialect, body).first_where(note => note.starts_with("backspaces")) == shows(screen)
+}
+
+test "a backspace's note shows the screen of any line" (dialect: Dialect, parts: Parts) {
+  expect_screen(dialect, model.body_of(dialect, parts))
+}
+
+test "a backspace's note shows every byte rightly in every mode" {
+  dialect = each(Dialect.all)
+  for head in model.mode_heads {
+    for byte in 0..256 { expect_screen(dialect, head + [u8(byte)]) }
+  }
+}
+
 test "each number that lies gets a note" {
   expect notes(:magpie, ['1', '0', 0x0E, 20, 0, ',', '1', 0x0E, 1, 0, ',', '2', 0x0E, 0, 1]) == [
     "a number is shown as 10, but its value is 20",
