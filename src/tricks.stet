@@ -133,7 +133,7 @@ fn screen_text(tables: Tables, number: u16, body: [u8], modes: [Mode]) -> Text {
       :opaque => if trick_of(tables, mode, byte) == :backspace {
         screen.pop()
       } else if mode != :word_low and not starts_longer_piece(tables, mode, byte) {
-        screen.push(if byte == '{' { byte } else { '?' })
+        screen.push(if byte == '{' and mode != :page { byte } else { '?' })
       }
     }
   }
