@@ -55,6 +55,19 @@ test "a file that's cut short" {
     == ".dialect wren\n10 PRINT\"HI\"\n.cut\n; note: the file stops before its end marker\n"
 }
 
+test "a line that's cut short gets the notes on its tricks" {
+  expect listing([0xB1, 0x2D, 'W', 0, 20, 0, 0, 10, 9, 0x80, 8, 8, 8, 'H', 'I']) == """
+    .dialect wren
+    20
+    .cut
+    ; note: the file stops in this line: 10 END\{$08}\{$08}\{$08}HI
+    ; note on line 10: backspaces hide text, so the screen shows |10 HI|
+    ; note on line 10: its number isn't above that of the line before
+    .bytes 00 0A 09 80 08 08 08 48 49                       ; |.......HI|
+
+    """
+}
+
 test "a file that isn't a program" {
   header = ".dialect none\n; note: the file doesn't start with any dialect's signature\n"
   expect listing([]) == header
