@@ -105,3 +105,38 @@ test "a line's text and notes don't depend on the line before" (
       == line_after(dialect, [], body)
   }
 }
+
+// The notes on the second of two lines numbered 10, which lacks its last `missing` bytes.
+fn second_notes(dialect: Dialect, body: [u8], missing: Int) -> List<Text> {
+  file = concat([dialect.signature, [0, 10, 0, 0, 10, u8(body.size + missing)], body])
+  listing(file)
+    .lines()
+    .filter_map(line => line.strip_prefix("; note on line 10: ").map(note => copy note))
+}
+
+test "a line has the same notes if the file stops in it" (dialect: Dialect, parts: Parts) {
+  body = model.body_of(dialect, parts)
+
+  // After these, the line doesn't stop in a keyword or a number.
+  closed = body + ":::".bytes
+  expect second_notes(dialect, closed, 1) == second_notes(dialect, closed, 0)
+
+  // Otherwise, only the two notes that depend on how it goes on can be missing.
+  if body.is_empty() { return }
+  (cut, whole) = (second_notes(dialect, body, 1), second_notes(dialect, body, 0))
+  expect cut == whole.filter(note => {
+    not note.starts_with("it ends partway") and (cut.has(note) or not note.starts_with("typing"))
+  })
+}
+
+test "being cut short isn't taken for a trick" (dialect: Dialect, parts: Parts) {
+  body = model.tokenize(dialect, model.typed_text(dialect, parts)).first_items(254)
+  for size in 1..=body.size {
+    expect second_notes(dialect, body[..size], 1)
+      == ["its number isn't above that of the line before"]
+  }
+}
+
+test "digits that a file stops in don't excuse the rest of their line" {
+  expect second_notes(each(Dialect.all), "TO 12", 1).has("typing it in would store different bytes")
+}
