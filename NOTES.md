@@ -34,5 +34,6 @@
 - In magpie, the number that's shown is the digits and points right before an embedded number, so
   `03{=99}` and `3.5{=3}` are noted as false, and `3.0{=3}` isn't. With nothing there, or a space or
   a name, the note only says that typing the line would store different bytes.
-- A last line that's cut short is shown in a comment, with its escapes but no notes on its tricks.
+- A last line that's cut short is shown in a comment, with its escapes and its notes. That it stops
+  partway through a keyword or a number isn't noted as a trick.
 - A byte above 127 in text that isn't a keyword's gets no note, since it may just be a graphic.

@@ -39,7 +39,7 @@ pub fn Lister.line_text(self) -> [u8] { @text[@start..] }
 pub fn Lister.list(edit self, tables: Tables, body: [u8]) {
   require body.size <= max_body_size
   claim never allocates
-  claim are_possible(@modes[..body.size])
+  claim are_possible(@modes[..body.size]) and @final_mode.depth() <= body.size
 
   // The text stands for exactly the line's bytes.
   claim bytes_of(tables, :code, @line_text()) == body

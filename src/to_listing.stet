@@ -159,11 +159,7 @@ fn ToListing.list_lines(edit self, dialect: Dialect, input: [u8], edit out: List
       next_lines(old out, before, out, stage, stage, stage, input, used, end)
     }
 
-    tricks.write_notes(tables, @lister, number, body, edit out)
-    if @last_number is some(last) and number <= last {
-      tricks.write_note(number, "its number isn't above that of the line before", edit out)
-    }
-
+    @write_line_notes(tables, number, body, edit out, is_cut: false)
     @last_number = number
     used = end
   }
@@ -179,13 +175,32 @@ fn ToListing.list_line(edit self, tables: Tables, number: u16, body: [u8], edit 
   require body.size <= max_body_size
   claim out == old out + numbered(number, @lister.line_text()) + ['\n']
   claim bytes_of(tables, :code, @lister.line_text()) == body and is_printable(@lister.line_text())
-  claim are_possible(@lister.modes[..body.size])
+  claim are_possible(@lister.modes[..body.size]) and @lister.final_mode.depth() <= body.size
 
   @lister.list(tables, body)
   out.extend_number(number, 10)
   if not body.is_empty() { out.push(' ') }
   out.extend(@lister.line_text())
   out.push('\n')
+}
+
+// The notes on the line that `list_line` has just listed.
+fn ToListing.write_line_notes(
+  self,
+  tables: Tables,
+  number: u16,
+  body: [u8],
+  edit out: List<u8>,
+  is_cut: Bool,
+) {
+  proved require body.size <= max_body_size and are_possible(@lister.modes[..body.size])
+  proved require @lister.final_mode.depth() <= body.size
+  claim adds_comments(old out, out)
+
+  tricks.write_notes(tables, @lister, number, body, edit out, is_cut)
+  if @last_number is some(last) and number <= last {
+    tricks.write_note(number, "its number isn't above that of the line before", edit out)
+  }
 }
 
 // What's left of a last line is kept in hex, and shown in a comment for the reader.
@@ -198,13 +213,17 @@ fn ToListing.list_cut(edit self, dialect: Dialect, rest: [u8], edit out: List<u8
   prove adds_lines(old out, out, :lines(dialect), :raw_bytes, [])
   spec before = out
   if rest.size > line_header_size {
+    number = rest.load_be16(0)
+    body = rest[line_header_size..]
     out.extend("; note: the file stops in this line: ")
-    @list_line(Tables.of(dialect), rest.load_be16(0), rest[line_header_size..], edit out)
+    @list_line(Tables.of(dialect), number, body, edit out)
     proof {
-      short_decimal(rest.load_be16(0))
-      shown = numbered(rest.load_be16(0), @lister.line_text())
+      short_decimal(number)
+      shown = numbered(number, @lister.line_text())
       one_comment(before, "; note: the file stops in this line: ".bytes + shown)
     }
+
+    @write_line_notes(Tables.of(dialect), number, body, edit out, is_cut: true)
   } else {
     write_note("the file stops before its end marker", edit out)
   }

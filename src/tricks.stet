@@ -3,7 +3,7 @@ import ./file_syntax { adds_comments }
 import ./layout { max_body_size }
 import ./lister { Lister, are_possible }
 import ./modes { Mode, Tables, entry_is_fair }
-import ./numbers { short_decimal }
+import ./numbers { leading_number, short_decimal }
 import ./syntax { is_printable }
 
 const backspace = 0x08
@@ -19,9 +19,17 @@ table Trick       | note: Str {
   unknown_keyword | "a byte in the code isn't any keyword"
 }
 
-// `lister` has to have just listed this body.
-pub fn write_notes(tables: Tables, lister: Lister, number: u16, body: [u8], edit out: List<u8>) {
+// `lister` has to have just listed this body. If `is_cut`, the file stops before the line does.
+pub fn write_notes(
+  tables: Tables,
+  lister: Lister,
+  number: u16,
+  body: [u8],
+  edit out: List<u8>,
+  is_cut: Bool = false,
+) {
   proved require body.size <= max_body_size and are_possible(lister.modes[..body.size])
+  proved require lister.final_mode.depth() <= body.size
   claim adds_comments(old out, out)
 
   // Every trick shows up as an escape, and most lines have none.
@@ -50,11 +58,18 @@ pub fn write_notes(tables: Tables, lister: Lister, number: u16, body: [u8], edit
     write_note(number, trick.note + detail, edit out)
   }
 
-  if lister.final_mode is :page | :byte_value | :word_low | :word_high {
+  unfinished_size = lister.final_mode.depth()
+  if unfinished_size > 0 and not is_cut {
     write_note(number, "it ends partway through a keyword or a number", edit out)
   }
 
-  if lister.untypable_pieces > false_numbers {
+  // Digits that the file stops in are escaped, though what's lost may have made them ordinary.
+  end = body.size - unfinished_size
+  stops_in_number = is_cut
+    and tables.numbers != :digits
+    and shown_numeral(body[..end], modes[..end]) is some(shown)
+    and leading_number(shown) is not none
+  if lister.untypable_pieces > false_numbers + Int(stops_in_number) {
     write_note(number, "typing it in would store different bytes", edit out)
   }
 }
