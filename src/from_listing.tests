@@ -78,6 +78,10 @@ test "a line that's too long is refused before its end arrives" {
   expect restored(".dialect none\n.bytes {" 00".repeat(1363)}\n").size == 1363
 }
 
+test "a listing that stops in a long comment is reported where it stops" {
+  expect mistake_in(".dialect wren\n;" + "x".repeat(4999)) == (2, 5001, :no_end)
+}
+
 // README.md's order of lines is .dialect, numbered lines, .end or .cut, and then .bytes.
 test "every other order of up to four lines is refused" {
   kinds = [".dialect wren", ".dialect none", "10 A", ".end", ".cut", ".bytes 00"]
