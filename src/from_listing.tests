@@ -82,6 +82,34 @@ test "a listing that stops in a long comment is reported where it stops" {
   expect mistake_in(".dialect wren\n;" + "x".repeat(4999)) == (2, 5001, :no_end)
 }
 
+table Line     | text: Str {
+  dialect_line | ".dialect wren"
+  program_line | "10 END"
+  bad_escape   | "10 \{"
+  end_line     | ".end"
+  bytes_line   | ".bytes 00"
+  comment      | ";"
+}
+
+// Each line is padded with this many thousand spaces, so it may be on either side of the limit.
+type Padding = Int where 0 <= it <= 9
+type Lines = List<(Line, Padding)> where it.size <= 5
+
+fn mistake_in_pieces(listing: [u8], sizes: [u8]) -> BadListing? {
+  _ = convert_in_pieces(FromListing(), listing, sizes) catch bad { return bad }
+  none
+}
+
+test "a mistake's place doesn't depend on how the listing arrives" (lines: Lines, size: u8) {
+  texts = lines.map(((line, padding)) => line.text + " ".repeat(1000 * padding))
+  listing = texts.join("\n")
+  mistake = mistake_in_pieces(listing, [])
+  expect mistake_in_pieces(listing, List.filled(listing.size / 128, size | 128)) == mistake
+  if mistake is some(bad) and bad.problem == :no_end {
+    expect (bad.line, bad.column) == (texts.size, texts[texts.size - 1].size + 1)
+  }
+}
+
 // README.md's order of lines is .dialect, numbered lines, .end or .cut, and then .bytes.
 test "every other order of up to four lines is refused" {
   kinds = [".dialect wren", ".dialect none", "10 A", ".end", ".cut", ".bytes 00"]
