@@ -25,7 +25,9 @@
 - `tokenize` keeps lines in the listing's order, and accepts repeated numbers.
 - `tokenize` stops at the first mistake. On standard output, part of the file may have been written.
 - A listing may have CR LF line ends, blank lines and a byte-order mark. Spaces at the end of a
-  program line are kept. A line that doesn't start with `;` can have at most 4096 bytes.
+  program line are kept. A line that doesn't start with `;` can have at most 4096 bytes, counting a
+  CR or a byte-order mark. A CR by itself doesn't end a line, even a comment.
+- A mistake's column counts bytes, up to 4097. It's 1 for a mistake in a line that starts with a dot.
 - An escaped byte changes the mode as the byte itself does, so `{$22}` opens a string.
 - A run is refused, with exit code 2, if its output is the same file as its input, whether they're
   named or redirected. It can't tell where a pipe's bytes come from.

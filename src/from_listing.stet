@@ -61,7 +61,8 @@ pub FromListing is Converter {
     @read_line(rest, edit out)
     if @stage != :raw_bytes {
       problem: Problem = if @stage == :start { :no_dialect } else { :no_end }
-      fail BadListing { line: @line_number, column: rest.size + 1, problem }
+      size = if @is_in_long_comment { max_line_size } else { rest.size }
+      fail BadListing { line: @line_number, column: size + 1, problem }
     }
   }
 }

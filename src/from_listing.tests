@@ -78,8 +78,8 @@ test "a line that's too long is refused before its end arrives" {
   expect restored(".dialect none\n.bytes {" 00".repeat(1363)}\n").size == 1363
 }
 
-test "a listing that stops in a long comment is reported where it stops" {
-  expect mistake_in(".dialect wren\n;" + "x".repeat(4999)) == (2, 5001, :no_end)
+test "a listing that stops in a long comment is reported at the limit of a line" {
+  expect mistake_in(".dialect wren\n;" + "x".repeat(4999)) == (2, 4097, :no_end)
 }
 
 table Line     | text: Str {
@@ -106,7 +106,7 @@ test "a mistake's place doesn't depend on how the listing arrives" (lines: Lines
   mistake = mistake_in_pieces(listing, [])
   expect mistake_in_pieces(listing, List.filled(listing.size / 128, size | 128)) == mistake
   if mistake is some(bad) and bad.problem == :no_end {
-    expect (bad.line, bad.column) == (texts.size, texts[texts.size - 1].size + 1)
+    expect (bad.line, bad.column) == (texts.size, min(texts[texts.size - 1].size, 4096) + 1)
   }
 }
 
