@@ -84,6 +84,8 @@ Proved, for every input:
 - **A line's text is tokenized as src/syntax.stet says,** and refused just if that finds a mistake
   in it or it takes more than 255 bytes. That spec uses the program's own mode tables and prefix
   tree, so which keywords there are, and which bytes they have, is only tested.
+- **A whole line is never taken for one that's cut short.** Until the end marker, what the lister
+  leaves of its input is less than the line that it starts.
 - **Nothing piles up from one read to the next.** A converter has a fixed size, at most 4096 bytes of
   input are held over, and the output buffer is empty before each piece of input is converted.
   Converting a line's body allocates nothing. The memory of the whole command is only measured, by

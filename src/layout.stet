@@ -9,3 +9,14 @@ pub const max_body_size = 255
 
 // This stands where a line's number would.
 pub const end_marker: u16 = 0xFFFF
+
+// Whether the bytes stop before the line or the end marker that they start with does.
+pub fn is_cut_short(bytes: [u8]) -> Bool {
+  claim if result { bytes.size < line_header_size + max_body_size }
+
+  match bytes {
+    [0xFF, 0xFF, ..] => false
+    [_, _, length, ..] => bytes.size < line_header_size + Int(length)
+    else => true
+  }
+}

@@ -45,7 +45,9 @@ fn listed(file: [u8], pieces: [Size]) -> List<u8> {
   for turn in 0..pieces.size + 1 {
     invariant 0 <= used <= arrived <= file.size
     invariant adds_lines([], listing, :start, converter.listing_stage(), file[..used])
-    invariant turn <= pieces.size or file.size - used < layout.line_header_size + max_body_size
+    invariant if turn > pieces.size and converter.listing_stage() is :lines(_) {
+      layout.is_cut_short(file[used..])
+    }
 
     arrived = min(arrived + (pieces.get(turn) else file.size), file.size)
     var out = List<u8>()

@@ -6,7 +6,7 @@ import ./file_syntax { Step, adds_comments, adds_lines, dialect_named, directive
 import ./file_syntax {
   is_ascii_lines, is_tidy, more_lines, next_lines, one_comment, one_line, program_line, read_line,
 }
-import ./layout { end_marker, line_header_size, max_body_size }
+import ./layout { end_marker, is_cut_short, line_header_size, max_body_size }
 import ./lister { Lister, are_possible, hex_digit, max_text_size }
 import ./modes { Tables }
 import ./numbers { short_decimal }
@@ -35,6 +35,7 @@ pub ToListing is Converter {
   fn feed(edit self, input: [u8], edit out: List<u8>) -> Size {
     // Less than one line is ever held over.
     claim 0 <= input.size - result < line_header_size + max_body_size
+    claim if @listing_stage() is :lines(_) { is_cut_short(input[result..]) }
 
     // It writes whole lines, which stand for just the bytes that it used.
     spec from = (old self).listing_stage()
@@ -123,8 +124,7 @@ fn ToListing.list_unknown_dialect(edit self, edit out: List<u8>) {
 fn ToListing.list_lines(edit self, dialect: Dialect, input: [u8], edit out: List<u8>) -> Size {
   proved require @stage == :lines(dialect)
   claim result <= input.size
-  claim @stage == :just_ended
-    or (@stage == :lines(dialect) and input.size - result < line_header_size + max_body_size)
+  claim @stage == :just_ended or (@stage == :lines(dialect) and is_cut_short(input[result..]))
   claim adds_lines(old out, out, :lines(dialect), @listing_stage(), input[..result])
 
   spec stage = @listing_stage()
@@ -207,7 +207,7 @@ fn ToListing.write_line_notes(
 fn ToListing.list_cut(edit self, dialect: Dialect, rest: [u8], edit out: List<u8>) {
   claim adds_lines(old out, out, :lines(dialect), :raw_bytes, [])
 
-  if rest.size > line_header_size + max_body_size { panic("feed lists every whole line") }
+  if not is_cut_short(rest) { panic("feed lists every whole line") }
 
   out.extend(".cut\n")
   prove adds_lines(old out, out, :lines(dialect), :raw_bytes, [])
