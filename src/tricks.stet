@@ -26,7 +26,7 @@ pub fn write_notes(
   number: u16,
   body: [u8],
   edit out: List<u8>,
-  is_cut: Bool = false,
+  is_cut: Bool,
 ) {
   proved require body.size <= max_body_size and are_possible(lister.modes[..body.size])
   proved require lister.final_mode.depth() <= body.size
@@ -58,18 +58,14 @@ pub fn write_notes(
     write_note(number, trick.note + detail, edit out)
   }
 
-  unfinished_size = lister.final_mode.depth()
-  if unfinished_size > 0 and not is_cut {
+  if lister.final_mode.depth() > 0 and not is_cut {
     write_note(number, "it ends partway through a keyword or a number", edit out)
   }
 
   // Digits that the file stops in are escaped, though what's lost may have made them ordinary.
-  end = body.size - unfinished_size
-  stops_in_number = is_cut
-    and tables.numbers != :digits
-    and shown_numeral(body[..end], modes[..end]) is some(shown)
-    and leading_number(shown) is not none
-  if lister.untypable_pieces > false_numbers + Int(stops_in_number) {
+  end = body.size - lister.final_mode.depth()
+  is_escaped_by_cut = is_cut and ends_with_digits_to_embed(tables, body[..end], modes[..end])
+  if lister.untypable_pieces > false_numbers + Int(is_escaped_by_cut) {
     write_note(number, "typing it in would store different bytes", edit out)
   }
 }
@@ -98,6 +94,13 @@ fn shown_numeral(bytes: [u8], modes: [Mode]) -> [u8]? {
 
   numeral = bytes[first..]
   if numeral.any(c => c.is_digit()) and modes[first] == :code { numeral } else { none }
+}
+
+fn ends_with_digits_to_embed(tables: Tables, bytes: [u8], modes: [Mode]) -> Bool {
+  require modes.size == bytes.size
+
+  numeral = shown_numeral(bytes, modes) else return false
+  tables.numbers != :digits and leading_number(numeral) is not none
 }
 
 fn reads_as(numeral: [u8], value: u16) -> Bool {
