@@ -77,6 +77,18 @@ test "a file that ends anywhere comes back through the command" with scenarios {
   })
 }
 
+test "the most that can be held over is still converted when the input ends" with scenarios {
+  file = concat([program[..3], [0, 10, 255], "X".repeat(254)])
+  last_line = ".bytes " + " 2A".repeat(1363)
+  with_tool(() => {
+    expect run_command("list -o out.lst", input: file) == CommandResult {}
+    expect run_command("tokenize out.lst -o out") == CommandResult {}
+    expect read_file_bytes("out") == file
+    expect run_command("tokenize", input: ".dialect none\n" + last_line)
+      == CommandResult { stdout: "*".repeat(1363) }
+  })
+}
+
 test "wrong arguments exit with 2" with scenarios {
   with_tool(() => {
     expect run_command("list x")

@@ -138,5 +138,6 @@ test "being cut short isn't taken for a trick" (dialect: Dialect, parts: Parts) 
 }
 
 test "digits that a file stops in don't excuse the rest of their line" {
-  expect second_notes(each(Dialect.all), "TO 12", 1).has("typing it in would store different bytes")
+  expect second_notes(each(Dialect.all), each("TO 12", "TO 1.5"), 1)
+    .has("typing it in would store different bytes")
 }

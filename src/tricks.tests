@@ -85,6 +85,16 @@ test "a number that lies gets its note even if typing it wouldn't embed it" {
     == ["a number is shown as {shown}, but its value is 99"]
 }
 
+test "a number that's written oddly but truly isn't called false" {
+  expect notes(:magpie, concat([each("00", "0.", ".0", "0.00"), [0x0E, 0, 0]]))
+    == ["typing it in would store different bytes"]
+}
+
+test "a digit that's part of another number's value isn't shown" {
+  expect notes(:magpie, [0x0E, '1', '2', '3', 0x0E, 4, 0])[0]
+    == "a number is shown as 3, but its value is 4"
+}
+
 type Numeral = List<u8> where 1 <= it.size <= 7
 
 test "digits before an embedded number get a note just if they don't read as its value" (
