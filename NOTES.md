@@ -5,6 +5,14 @@
   README.md describes them. If the museum has files of its own, the tables have to be fitted to them.
 - SPEC.md doesn't say what to do with a damaged file, or one that isn't a program at all. It's listed
   anyway, with a note, and the exit code is 0, since the listing still has every byte.
+- Should a listing say where it stops? Nothing follows its `.bytes` lines, so one that lost some of
+  them, as after `| head`, is tokenized to a shorter file with exit code 0. A closing line would
+  catch that, but listings that were made before it would be refused.
+- Should a byte above 127 in text get a note if it isn't a keyword's? It's escaped, but gets none,
+  since it may just be a graphic. A note would also appear on every line that draws something.
+- In heron and magpie, `FF` in code takes the next byte with it even if they make no keyword. So
+  `FF 22` opens no string, and a keyword after it is expanded. If the machine treats that `22` as a
+  quote, the tables have to change, and some old listings would be read differently.
 
 ## Rules that must always hold
 1. Any file, however odd or damaged, comes back byte for byte from its listing.
@@ -15,20 +23,20 @@
 4. Nothing in a file can hide from the reader or act on their terminal. A listing is printable
    ASCII, and tricks get a note.
 5. Memory doesn't grow with the input, and no input crashes the command.
-6. A mistake in a listing is reported and never guessed at, and a run that fails leaves the file
-   that `-o` names as it was.
+6. A mistake in a listing is reported and never guessed at, a run that fails leaves the file that
+   `-o` names as it was, and no run changes its input.
 7. A keyword's bytes never change, or old files and old listings would be converted differently.
 
 ## Other rules
-- A listing with no `.end` or `.cut` is refused, so one that lost its tail can't pass for a program.
-  Under `.dialect none` it needs neither.
+- A listing with no `.end` or `.cut` is refused, so one that lost program lines from its tail can't
+  pass for a program. Under `.dialect none` it needs neither.
 - `tokenize` keeps lines in the listing's order, and accepts repeated numbers.
 - `tokenize` stops at the first mistake. On standard output, part of the file may have been written.
 - A listing may have CR LF line ends, blank lines and a byte-order mark. Spaces at the end of a
   program line are kept. A line that doesn't start with `;` can have at most 4096 bytes, counting a
   CR or a byte-order mark. A CR by itself doesn't end a line, even a comment.
 - A mistake's column counts bytes, up to 4097. It's 1 for a mistake in a line that starts with a dot.
-- An escaped byte changes the mode as the byte itself does, so `{$22}` opens a string.
+- An escaped byte changes the mode as the byte itself does, so `{$22}` opens a string where `"` would.
 - A run is refused, with exit code 2, if its output is the same file as its input, whether they're
   named or redirected. It can't tell where a pipe's bytes come from.
 - In a backspace's note, each backspace rubs out one character, even of the line's number, and a
@@ -38,4 +46,5 @@
   a name, the note only says that typing the line would store different bytes.
 - A last line that's cut short is shown in a comment, with its escapes and its notes. That it stops
   partway through a keyword or a number isn't noted as a trick.
-- A byte above 127 in text that isn't a keyword's gets no note, since it may just be a graphic.
+- A run with `-o` that's ended by a signal, such as Ctrl-C, leaves the old file whole, and a hidden
+  temporary file beside it.

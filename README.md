@@ -26,7 +26,8 @@ That prints:
 
 Both commands read standard input if there's no file, and print unless they're given `-o FILE`, which
 is written completely or not at all. The exit code is 1 for a mistake in a listing, which is reported
-with its line and column, and 2 for wrong arguments or a file that can't be read or written.
+with its line and column, and 2 for wrong arguments, a file that can't be read or written, or an
+output that's the same file as the input.
 
 On a 2 GB input, each command used about 1 MB of memory and read about 100 MB a second. The most
 memory seen was 4.5 MB, for a file with several notes on every line.
@@ -77,15 +78,16 @@ Proved, for every input:
   so the command's loop in src/streaming.stet, and its reading and writing, are only tested.
 - **No byte between quotes is expanded.** In a line's text, a byte that has an odd number of quotes
   before it is written as itself or in hex, and in hex if it's above 127. A `22` that's part of an
-  embedded number or a two-byte keyword doesn't count as a quote. The same goes for a byte that the
-  mode tables put in a remark or DATA, but where those start and end is only tested.
+  embedded number doesn't count as a quote, and nor does one after the `FF` that starts a two-byte
+  keyword, though no keyword is `FF 22`. A byte that the mode tables put in a remark or DATA isn't
+  expanded either, but where those start and end is only tested.
 - **A listing has only printable ASCII and line feeds,** and a note can't be read as anything but a
   comment.
 - **A line's text is tokenized as src/syntax.stet says,** and refused just if that finds a mistake
   in it or it takes more than 255 bytes. That spec uses the program's own mode tables and prefix
   tree, so which keywords there are, and which bytes they have, is only tested.
-- **A whole line is never taken for one that's cut short.** Until the end marker, what the lister
-  leaves of its input is less than the line that it starts.
+- **A whole line is never taken for one that's cut short.** Up to the end marker, the converter
+  lists every line whose bytes have all arrived.
 - **Nothing piles up from one read to the next.** A converter has a fixed size, at most 4096 bytes of
   input are held over, and the output buffer is empty before each piece of input is converted.
   Converting a line's body allocates nothing. The memory of the whole command is only measured, by
@@ -103,9 +105,13 @@ Only tested:
 - That the formats are the ones on this page, and stay so. src/keywords.tests pins the bytes of every
   keyword. A plain tokenizer in src/model.tests, which uses those lists and none of the program's
   code, is compared with every entry of the mode tables and with the listings of generated lines.
-- That ordinary typed text gets no escapes, and that a space at the end of a line gets one.
-- That each trick gets its note. Every byte is tried in code and in each kind of text.
+- That a listing is readable, since one that was all in hex would come back too: a dialect's
+  signature is recognized, and ordinary typed text gets no escapes. Also that a space at the end of a
+  line gets one.
+- That each trick gets its note, even in a line that's cut short. Every byte is tried in code and in
+  each kind of text, and the screen in a backspace's note is compared with a plain model.
 - That a misplaced `.end` and other mistakes outside a line's text are refused, what the error
   messages say, and that what an editor adds, such as CR LF, is ignored.
 - The command itself: files that end at any byte and arrive a byte at a time, megabytes of noise,
-  output that keeps up with the input, and that a failed run leaves its output file alone.
+  output that keeps up with the input, that a failed run leaves its output file alone, and that no
+  run writes to its own input.
