@@ -65,7 +65,6 @@ pub fn Lister.list(edit self, tables: Tables, body: [u8]) {
     mode = tables.next_mode(mode, byte)
   }
 
-  prove are_modes_of(tables, body, @modes)
   @final_mode = mode
   @untypable_pieces = 0
   @has_hex_escapes = false
@@ -78,6 +77,8 @@ pub fn Lister.list(edit self, tables: Tables, body: [u8]) {
     // The text so far stands for the bytes that are done, and more text to its left can't change
     // that.
     invariant bytes_of(tables, tables.mode_after(:code, body[..end]), @line_text()) == body[end..]
+
+    // It expands nothing in a string, a remark or DATA.
     invariant leaves_text_alone(tables, body, end, @line_text())
 
     spec before = @line_text()

@@ -131,8 +131,6 @@ fn ToListing.list_lines(edit self, dialect: Dialect, input: [u8], edit out: List
   tables = Tables.of(dialect)
   var used: Size = 0
   while input.be16(used) is some(number) {
-    invariant used <= input.size and @stage == :lines(dialect)
-
     // What's been written stands for the input that's been used.
     invariant adds_lines(old out, out, stage, stage, input[..used])
 

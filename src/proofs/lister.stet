@@ -1,6 +1,8 @@
 // Lemmas that say how each form that the lister writes is read, whatever text follows it.
 part of lister
 
+// A character in braces is always read as itself, and a bare one is unless it starts a keyword or a
+// number.
 proof fn reads_character(tables: Tables, mode: Mode, c: u8, rest: [u8]) {
   spec role = tables.role(mode, c)
 
