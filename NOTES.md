@@ -35,7 +35,8 @@
 - A listing may have CR LF line ends, blank lines and a byte-order mark. Spaces at the end of a
   program line are kept. A line that doesn't start with `;` can have at most 4096 bytes, counting a
   CR or a byte-order mark. A CR by itself doesn't end a line, even a comment.
-- A mistake's column counts bytes, up to 4097. It's 1 for a mistake in a line that starts with a dot.
+- A mistake's column counts bytes, up to 4097. It's 1 for a wrong word or byte in a line that starts
+  with a dot.
 - An escaped byte changes the mode as the byte itself does, so `{$22}` opens a string where `"` would.
 - A run is refused, with exit code 2, if its output is the same file as its input, whether they're
   named or redirected. It can't tell where a pipe's bytes come from.
