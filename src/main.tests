@@ -53,6 +53,40 @@ test "a mistake after a lot of output still leaves the file as it was" with scen
   })
 }
 
+const cr_only_program = ".dialect wren\r"
+  + List.filled_by(300, at => "{10 * at + 10} PRINT {10 * at + 10}\r").join("")
+  + ".end\r"
+
+test "a stray carriage return exits with 1, and leaves the output as it was" with scenarios {
+  (text, place) = each<(Text, Str)>(
+    (".dialect wren\n10 PRINT 1\n; checked\r20 PRINT 2\n.end\n", "line 3, column 10"),
+    (".dialect none\r; note: from side B\r.bytes 48 49 ; |HI|\r", "line 1, column 14"),
+    (cr_only_program, "line 1, column 14"),
+    (".dialect none\n.bytes 41 ; |A|\r.bytes 42 ; |B|\n", "line 2, column 16"),
+    (".dialect none\n;{"x".repeat(5000)}\r.bytes 42\n", "line 2, column 4097"),
+    (".dialect wren\n10 PRINT \{NOPE}\r\r\n.end\n", "line 2, column 16"),
+  )
+
+  with_tool(() => {
+    write_file("hi.lst", text)
+    outcome = run_command("tokenize hi.lst -o hi.prg")
+    expect outcome.exit_code == 1 and outcome.stdout == ""
+    expect outcome.stderr.starts_with("relist: {place}: ")
+    expect outcome.stderr.contains("carriage return")
+    expect read_file_bytes("hi.prg") == program
+    expect run_command("tokenize -o new.prg", input: text) == outcome
+    expect read_file_bytes("new.prg") is none
+  })
+}
+
+test "a carriage return may come before a line feed, or be the last byte" with scenarios {
+  text = ".dialect none\r\n;{"x".repeat(5000)}\r\n\r\n.bytes 48 49 ; |HI|\r\n; the end\r"
+  with_tool(() => {
+    expect run_command("tokenize", input: text) == CommandResult { stdout: "HI" }
+    expect trickled("tokenize", text) == "HI"
+  })
+}
+
 // Runs the command on a pipe that gives it one byte at a time.
 fn trickled(command: Str, input: [u8]) -> List<u8> {
   process = start_command(command)
