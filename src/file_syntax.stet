@@ -131,6 +131,13 @@ pub spec fn are_comments(text: [u8]) -> Bool {
   text[0] == ';' and is_tidy(text[..size]) and are_comments(text[size + 1..])
 }
 
+// Each CR before `end` comes right before a line feed, or is the text's last byte.
+pub spec fn crs_end_lines(text: [u8], end: Int) -> Bool {
+  every at in 0..min(end, text.size - 1) {
+    if text[at] == '\r' { text[at + 1] == '\n' }
+  }
+}
+
 pub spec fn is_tidy(line: [u8]) -> Bool { line.size <= max_line_size and is_printable(line) }
 
 pub spec fn is_ascii_lines(text: [u8]) -> Bool {

@@ -1,6 +1,6 @@
 // Turns a listing into the program file that it stands for.
 import ./dialects { Dialect }
-import ./file_syntax { Stage, Step, after_bytes, max_line_size, read_lines }
+import ./file_syntax { Stage, Step, after_bytes, crs_end_lines, max_line_size, read_lines }
 import ./layout { end_marker }
 import ./mistakes { BadListing, Mistake, Problem }
 import ./modes { Tables }
@@ -22,6 +22,11 @@ pub FromListing is Converter {
   fn feed(edit self, input: [u8], edit out: List<u8>) -> Size fails BadListing {
     // At most one line is ever held over.
     claim if succeeds { 0 <= input.size - result <= max_line_size }
+
+    // It never passes a CR until it has seen a line feed after it.
+    claim if succeeds {
+      crs_end_lines(input, result) and input[..result].last() != '\r'
+    }
 
     // It gives the bytes that the input's whole lines stand for.
     spec whole = read_lines(old @stage, input)
@@ -57,6 +62,7 @@ pub FromListing is Converter {
 
   fn finish(edit self, rest: [u8], edit out: List<u8>) fails BadListing {
     claim if rest.size == 0 and old @stage == :raw_bytes { succeeds and out == old out }
+    claim if succeeds { crs_end_lines(rest, rest.size) }
 
     @read_line(rest, edit out)
     if @stage != :raw_bytes {

@@ -1,4 +1,4 @@
-import ./pieces { convert_in_pieces }
+import ./pieces { convert_in_large_pieces, convert_in_pieces }
 
 // Reads the listing whole and then in small pieces, which has to make no difference.
 fn restored(listing: [u8]) -> List<u8> {
@@ -107,6 +107,67 @@ test "a mistake's place doesn't depend on how the listing arrives" (lines: Lines
   expect mistake_in_pieces(listing, List.filled(listing.size / 128, size | 128)) == mistake
   if mistake is some(bad) and bad.problem == :no_end {
     expect (bad.line, bad.column) == (texts.size, min(texts[texts.size - 1].size, 4096) + 1)
+  }
+}
+
+type Outcome = file(List<u8>) | stray_cr(line: Int, column: Int) | other(BadListing)
+
+fn outcome_of(listing: [u8], sizes: [Int] = []) -> Outcome {
+  :file(convert_in_large_pieces(FromListing(), listing, sizes) catch bad {
+    is_about_cr = "{bad.problem.message}".contains("carriage return")
+    return if is_about_cr { :stray_cr(bad.line, bad.column) } else { :other(bad) }
+  })
+}
+
+// README.md's rules for a CR. Where they find no mistake, the listing reads as if it had no CR.
+fn expected_outcome(listing: [u8]) -> Outcome {
+  without_crs = outcome_of(listing.replace("\r", ""))
+  for index, line in listing.split('\n').list() {
+    if without_crs is :other(bad) and bad.line <= index { break }
+    is_comment = line.starts_with(";") or (index == 0 and line.starts_with("\u{FEFF};"))
+    is_too_long = line.size > 4096 and not is_comment
+    if line.find('\r') is some(at) and at != line.size - 1 and (at < 4096 or not is_too_long) {
+      return :stray_cr(index + 1, min(at + 1, 4097))
+    }
+
+    if is_too_long {
+      return :other(BadListing { line: index + 1, column: 4097, problem: :line_too_long })
+    }
+  }
+
+  without_crs
+}
+
+table Setting    | before: Str       | line: Str               | after: Str {
+  dialect_line   | ""                | ".dialect none"         | ""
+  marked_line    | ""                | "\u{FEFF}.dialect none" | ""
+  marked_comment | ""                | "\u{FEFF};"             | ".dialect none"
+  program_line   | ".dialect wren\n" | "10 END"                | ".end"
+  bad_escape     | ".dialect wren\n" | "10 \{"                 | ".end"
+  comment        | ".dialect wren\n" | "; checked"             | "20 END\n.end"
+  last_comment   | ".dialect none\n" | ";"                     | ""
+  bytes_line     | ".dialect none\n" | ".bytes 41 ; |A|"       | ".bytes 42"
+  blank_line     | ".dialect none\n" | ""                      | ""
+  after_mistake  | ".dialect emu\n"  | ";"                     | ""
+}
+
+test "a CR either ends its line or is reported, wherever it is and however it arrives" {
+  setting = each(Setting.all)
+  size = max(each(0, 4094, 4095, 4096, 4097, 9000), setting.line.size)
+  head = setting.before + setting.line + " ".repeat(size - setting.line.size)
+
+  // The line goes on with every mix of up to three CRs, line feeds and spaces.
+  kinds = ["", "\r", "\n", " "]
+  for choice in 0..64 {
+    tail = kinds[choice / 16] + kinds[choice / 4 % 4] + kinds[choice % 4]
+    listing = head + tail + setting.after
+    expected = expected_outcome(listing)
+    expect outcome_of(listing) == expected
+    expect outcome_of(listing, [head.size, 1, 1, 1]) == expected
+    for cut in head.size..=head.size + tail.size {
+      expect outcome_of(listing, [cut]) == expected
+      expect outcome_of(listing, [cut / 2, cut - cut / 2]) == expected
+    }
   }
 }
 

@@ -1,7 +1,7 @@
 // The round trip, as functions that run both directions and are proved always to return true. The
 // command doesn't call them.
 import ./dialects { Dialect }
-import ./file_syntax { Progress, adds_lines, after_bytes, read_lines, stands_for }
+import ./file_syntax { Progress, adds_lines, after_bytes, crs_end_lines, read_lines, stands_for }
 import ./from_listing { FromListing }
 import ./layout { max_body_size }
 import ./lister { Lister }
@@ -67,16 +67,23 @@ fn listed(file: [u8], pieces: [Size]) -> List<u8> {
 
 fn restored(listing: [u8], pieces: [Size]) -> List<u8> {
   spec whole = read_lines(:start, listing)
-  proved require whole is some(progress)
-    and progress.stage == :raw_bytes
-    and progress.rest.size == 0
-  claim succeeds and whole is some(progress) and result == progress.bytes
+  spec is_complete =
+    whole is some(progress) and progress.stage == :raw_bytes and progress.rest.size == 0
+  claim if is_complete {
+    succeeds and whole is some(progress) and result == progress.bytes
+  }
+
+  // Whatever the listing is, it's refused if a CR has more of its line after it.
+  claim if succeeds { crs_end_lines(listing, listing.size) }
 
   var converter = FromListing(), file = List<u8>(), used = 0, arrived = 0
   for turn in 0..pieces.size + 1 {
-    invariant 0 <= used <= arrived <= listing.size and not converter.is_in_long_comment
-    invariant whole == after_bytes(file, read_lines(converter.stage, listing[used..]))
-    invariant turn <= pieces.size or (used == listing.size and converter.stage == :raw_bytes)
+    invariant 0 <= used <= arrived <= listing.size and crs_end_lines(listing, used)
+    invariant if is_complete {
+      not converter.is_in_long_comment
+        and whole == after_bytes(file, read_lines(converter.stage, listing[used..]))
+        and (turn <= pieces.size or (used == listing.size and converter.stage == :raw_bytes))
+    }
 
     arrived = min(arrived + (pieces.get(turn) else listing.size), listing.size)
     proof file_syntax.read_in_two(converter.stage, listing[used..arrived], listing[arrived..])

@@ -10,6 +10,7 @@ fn expect_round_trip(file: [u8], sizes: [u8] = []) {
   expect listing == convert_in_pieces(ToListing(), file)
   expect listing.all(c => c is ' '..='~' | '\n')
   expect convert_in_pieces(FromListing(), listing, sizes) == file
+  expect convert_in_pieces(FromListing(), listing.replace("\n", "\r\n"), sizes) == file
 }
 
 fn program(dialect: Dialect, lines: [(u16, Parts)]) -> List<u8> {
