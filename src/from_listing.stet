@@ -11,7 +11,7 @@ const byte_order_mark: [u8] = [0xEF, 0xBB, 0xBF]
 
 pub type FromListing {
   pub readonly stage: Stage = :start,
-  line_number: Int = 1,
+  pub readonly line_number: Int = 1,
   pub readonly is_in_long_comment: Bool = false,
   body: BodyBuffer,
 }
@@ -22,6 +22,9 @@ pub FromListing is Converter {
   fn feed(edit self, input: [u8], edit out: List<u8>) -> Size fails BadListing {
     // At most one line is ever held over.
     claim if succeeds { 0 <= input.size - result <= max_line_size }
+
+    // Each line takes a byte, which is what keeps their count from overflowing.
+    claim if succeeds { @line_number <= old @line_number + result }
 
     // It never passes a CR until it has seen a line feed after it.
     claim if succeeds {
@@ -41,6 +44,7 @@ pub FromListing is Converter {
 
     var used: Size = 0
     while input[used..].find('\n') is some(size) {
+      invariant @line_number <= old @line_number + used
       invariant if is_covered {
         not @is_in_long_comment
           and whole == after_bytes(out[old out.size..], read_lines(@stage, input[used..]))
@@ -57,7 +61,9 @@ pub FromListing is Converter {
     // Only a comment can be this long, so there's no need to wait for its end.
     @read_line(input[used..], edit out)
     @is_in_long_comment = true
-    input.size
+
+    // A CR is held over, since the byte after it decides whether it's a mistake.
+    if input.ends_with("\r") { input.size - 1 } else { input.size }
   }
 
   fn finish(edit self, rest: [u8], edit out: List<u8>) fails BadListing {
@@ -67,8 +73,7 @@ pub FromListing is Converter {
     @read_line(rest, edit out)
     if @stage != :raw_bytes {
       problem: Problem = if @stage == :start { :no_dialect } else { :no_end }
-      size = if @is_in_long_comment { max_line_size } else { rest.size }
-      fail BadListing { line: @line_number, column: size + 1, problem }
+      fail BadListing { line: @line_number, column: @column(rest.size), problem }
     }
   }
 }
@@ -86,7 +91,12 @@ fn FromListing.read_line(edit self, raw_line: [u8], edit out: List<u8>) fails Ba
   }
 
   unmarked = if @line_number == 1 { without_byte_order_mark(raw_line) } else { raw_line }
-  if @is_in_long_comment or unmarked is [';', ..] { return }
+  is_comment = @is_in_long_comment or unmarked is [';', ..]
+  if find_stray_cr(raw_line) is some(at) and (is_comment or at < max_line_size) {
+    fail BadListing { line: @line_number, column: @column(at), problem: :stray_cr }
+  }
+
+  if is_comment { return }
   if raw_line.size > max_line_size {
     fail BadListing { line: @line_number, column: max_line_size + 1, problem: :line_too_long }
   }
@@ -95,6 +105,14 @@ fn FromListing.read_line(edit self, raw_line: [u8], edit out: List<u8>) fails Ba
   @read_statement(line, edit out) catch mistake {
     fail BadListing { line: @line_number, column: mistake.offset + 1, problem: mistake.problem }
   }
+}
+
+// The first CR that has more of the line after it.
+fn find_stray_cr(line: [u8]) -> Size? { (line.strip_suffix("\r") else line).find('\r') }
+
+// The column of a byte in what's left of this line. All that are past the limit have the same one.
+fn FromListing.column(self, offset: Size) -> Int {
+  if @is_in_long_comment { max_line_size + 1 } else { min(offset, max_line_size) + 1 }
 }
 
 fn without_byte_order_mark(line: [u8]) -> [u8] { line.strip_prefix(byte_order_mark) else line }

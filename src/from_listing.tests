@@ -31,6 +31,10 @@ test "what an editor may add is ignored" {
   expect restored(".dialect wren\r\n1 A\r\n.cut\r\n") == [0xB1, 0x2D, 'W', 0, 1, 1, 'A']
 }
 
+test "an escape stores a CR" {
+  expect restored(".dialect wren\r\n1 \{$0D}\r\n.cut\r") == [0xB1, 0x2D, 'W', 0, 1, 1, 0x0D]
+}
+
 test "a comment can be of any length" {
   comment = ";" + "1 A".repeat(3000)
   expect restored("\u{FEFF}{comment}\n.dialect wren\n{comment}\n.end\n{comment}") == empty_program
@@ -57,7 +61,9 @@ test mistake_in {
   ".dialect wren\n10END"         => (2, 1, :bad_line_number)
   ".dialect wren\n 10 END"       => (2, 1, :unknown_line)
   ".dialect wren\n.end 1"        => (2, 1, :unknown_line)
-  ".dialect wren\n10 A\rB"       => (2, 5, :unprintable)
+  ".dialect wren\n10 A\tB"       => (2, 5, :unprintable)
+  ".dialect wren\n10 A\rB"       => (2, 5, :stray_cr)
+  ".dialect wren\n10 A\r"        => (2, 6, :no_end)
   ".dialect wren\n.bytes 00"     => (2, 1, :bytes_before_end)
   ".dialect wren\n.end\n10 END"  => (3, 1, :line_after_end)
   ".dialect wren\n.cut\n.end"    => (3, 1, :line_after_end)

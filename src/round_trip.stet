@@ -79,6 +79,7 @@ fn restored(listing: [u8], pieces: [Size]) -> List<u8> {
   var converter = FromListing(), file = List<u8>(), used = 0, arrived = 0
   for turn in 0..pieces.size + 1 {
     invariant 0 <= used <= arrived <= listing.size and crs_end_lines(listing, used)
+    invariant converter.line_number <= used + 1  // So the count of lines can't overflow.
     invariant if is_complete {
       not converter.is_in_long_comment
         and whole == after_bytes(file, read_lines(converter.stage, listing[used..]))
