@@ -80,3 +80,9 @@ write("comment.lst", b".dialect none\n;" + b"x" * 64 * MEGABYTE + b"\n.bytes 2A\
 write("star", b"*")
 run("one comment", "tokenize", "comment.lst", "comment.prg")
 expect_same("star", "comment.prg")
+
+# A CR is still found at the far end of it.
+write("stray.lst", b".dialect none\r\n;" + b"x" * 64 * MEGABYTE + b"\r.bytes 2A\r\n")
+refused = subprocess.run([os.environ["PROGRAM"], "tokenize", "stray.lst"], capture_output=True)
+assert (refused.returncode, refused.stdout) == (1, b""), refused
+assert refused.stderr.startswith(b"relist: line 2, column 4097: a carriage return "), refused
