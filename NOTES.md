@@ -15,28 +15,31 @@
   quote, the tables have to change, and some old listings would be read differently.
 
 ## Rules that must always hold
-1. Any file, however odd or damaged, comes back byte for byte from its listing.
+1. Any file, however odd or damaged, comes back byte for byte from its listing, with LF or CR LF
+   line ends.
 2. Wherever plain text would be tokenized differently from the original, the listing has an escape.
    A program that was simply typed in has none, except for a `{` or a space at the end of a line.
 3. A keyword's byte inside a string is never expanded. Nor is one in a remark, in DATA or in an
    embedded number.
 4. Nothing in a file can hide from the reader or act on their terminal. A listing is printable
    ASCII, and tricks get a note.
-5. Memory doesn't grow with the input, and no input crashes the command.
+5. Memory doesn't grow with the input, even with one long comment, and no input crashes the command.
 6. A mistake in a listing is reported and never guessed at, a run that fails leaves the file that
    `-o` names as it was, and no run changes its input.
 7. A keyword's bytes never change, or old files and old listings would be converted differently.
+8. A CR never makes part of a listing vanish without an error.
 
 ## Other rules
 - A listing with no `.end` or `.cut` is refused, so one that lost program lines from its tail can't
   pass for a program. Under `.dialect none` it needs neither.
 - `tokenize` keeps lines in the listing's order, and accepts repeated numbers.
-- `tokenize` stops at the first mistake. On standard output, part of the file may have been written.
-- A listing may have CR LF line ends, blank lines and a byte-order mark. Spaces at the end of a
-  program line are kept. A line that doesn't start with `;` can have at most 4096 bytes, counting a
-  CR or a byte-order mark. A CR by itself doesn't end a line, even a comment.
-- A mistake's column counts bytes, up to 4097. It's 1 for a wrong word or byte in a line that starts
-  with a dot.
+- `tokenize` stops at the first mistake, which is the same whatever pieces the listing arrives in. On
+  standard output, part of the file may have been written.
+- A listing may have blank lines and a byte-order mark. Spaces at the end of a program line are kept.
+  A line that doesn't start with `;` can have at most 4096 bytes, counting a CR or a byte-order mark.
+- A mistake's line counts line feeds, and its column counts bytes, up to 4097. The column is 1 for a
+  wrong word or byte in a line that starts with a dot, but a stray CR always gets its own, which
+  counts a byte-order mark too. Its message has the words "carriage return".
 - An escaped byte changes the mode as the byte itself does, so `{$22}` opens a string where `"` would.
 - A run is refused, with exit code 2, if its output is the same file as its input, whether they're
   named or redirected. It can't tell where a pipe's bytes come from.

@@ -58,6 +58,11 @@ letter, a digit or a point, and aren't followed by a point or by an escape such 
 | `.bytes 48 49` | Bytes after `.end` or `.cut` |
 | `; …` | Nothing. Notes are comments. A comment can also follow a line that starts with a dot |
 
+A line ends in LF or CR LF, and the listing's last byte may be a CR. Any other CR is a mistake, even
+in a comment, and `{$0D}` is the way to store one. The first such CR in a line is reported ahead of
+the line's other mistakes. But a line of over 4096 bytes that isn't a comment is reported as too
+long, unless such a CR is among its first 4096.
+
 | Escape | Stands for |
 |-|-|
 | `{$08}` | A byte, in hex |
@@ -75,7 +80,11 @@ Proved, for every input:
 - **Any file comes back byte for byte from its listing,** however damaged it is, and whatever pieces
   the file and the listing arrive in. Neither conversion fails, panics or runs forever on the way.
   See `file_comes_back` in src/round_trip.stet. That calls the two converters from a loop of its own,
-  so the command's loop in src/streaming.stet, and its reading and writing, are only tested.
+  so the command's loop in src/streaming.stet, and its reading and writing, are only tested. So is a
+  listing whose line ends were changed to CR LF.
+- **A listing with a stray CR is never accepted,** wherever the CR is and whatever pieces the listing
+  arrives in. A CR is stray unless a line feed comes next or it's the last byte. See `restored` in
+  the same file. Which mistake is reported, and where, is only tested.
 - **No byte between quotes is expanded.** In a line's text, a byte that has an odd number of quotes
   before it is written as itself or in hex, and in hex if it's above 127. A `22` that's part of an
   embedded number doesn't count as a quote, and nor does one after the `FF` that starts a two-byte
@@ -111,7 +120,8 @@ Only tested:
 - That each trick gets its note, even in a line that's cut short. Every byte is tried in code and in
   each kind of text, and the screen in a backspace's note is compared with a plain model.
 - That a misplaced `.end` and other mistakes outside a line's text are refused, what the error
-  messages say, and that what an editor adds, such as CR LF, is ignored.
+  messages say, and that what an editor adds, such as CR LF, is ignored. The rules for a
+  CR are compared with a plain model, in short and long lines and at the cuts between pieces.
 - The command itself: files that end at any byte and arrive a byte at a time, megabytes of noise,
   output that keeps up with the input, that a failed run leaves its output file alone, and that no
   run writes to its own input.
