@@ -1,19 +1,5 @@
 # Notes
 
-## Open questions
-- SPEC.md gives no file format, dialects or listing syntax, so all of them are invented here.
-  README.md describes them. If the museum has files of its own, the tables have to be fitted to them.
-- SPEC.md doesn't say what to do with a damaged file, or one that isn't a program at all. It's listed
-  anyway, with a note, and the exit code is 0, since the listing still has every byte.
-- Should a listing say where it stops? Nothing follows its `.bytes` lines, so one that lost some of
-  them, as after `| head`, is tokenized to a shorter file with exit code 0. A closing line would
-  catch that, but listings that were made before it would be refused.
-- Should a byte above 127 in text get a note if it isn't a keyword's? It's escaped, but gets none,
-  since it may just be a graphic. A note would also appear on every line that draws something.
-- In heron and magpie, `FF` in code takes the next byte with it even if they make no keyword. So
-  `FF 22` opens no string, and a keyword after it is expanded. If the machine treats that `22` as a
-  quote, the tables have to change, and some old listings would be read differently.
-
 ## Rules that must always hold
 1. Any file, however odd or damaged, comes back byte for byte from its listing, with LF or CR LF
    line ends.
@@ -30,6 +16,12 @@
 8. A CR never makes part of a listing vanish without an error.
 
 ## Other rules
+- The file format, the dialects and the listing's syntax are the invented ones in README.md.
+- A damaged or unknown file is listed, with a note and exit code 0.
+- A listing needs no closing line, since deleting `.bytes` lines is how unwanted bytes are stripped.
+- A byte above 127 in text is escaped, but gets no note unless it's a keyword's.
+- In heron and magpie, `FF` in code takes the next byte with it even if they make no keyword. So
+  `FF 22` opens no string, and a keyword after it is expanded.
 - A listing with no `.end` or `.cut` is refused, so one that lost program lines from its tail can't
   pass for a program. Under `.dialect none` it needs neither.
 - `tokenize` keeps lines in the listing's order, and accepts repeated numbers.
@@ -50,5 +42,5 @@
   a name, the note only says that typing the line would store different bytes.
 - A last line that's cut short is shown in a comment, with its escapes and its notes. That it stops
   partway through a keyword or a number isn't noted as a trick.
-- A run with `-o` that's ended by a signal, such as Ctrl-C, leaves the old file whole, and a hidden
-  temporary file beside it.
+- A run with `-o` that's ended by a signal, such as Ctrl-C, leaves the old file whole, and may leave
+  a hidden temporary file beside it.

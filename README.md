@@ -58,6 +58,9 @@ letter, a digit or a point, and aren't followed by a point or by an escape such 
 | `.bytes 48 49` | Bytes after `.end` or `.cut` |
 | `; …` | Nothing. Notes are comments. A comment can also follow a line that starts with a dot |
 
+A listing has no closing line, so you can strip unwanted bytes by deleting `.bytes` lines. That also
+means that a listing that has lost whole `.bytes` lines gives a shorter file, with no error.
+
 A line ends in LF or CR LF, and the listing's last byte may be a CR. Any other CR is a mistake, even
 in a comment, and `{$0D}` is the way to store one. The first such CR in a line is reported ahead of
 the line's other mistakes. But a line of over 4096 bytes that isn't a comment is reported as too
