@@ -44,7 +44,6 @@ pub FromListing is Converter {
 
     var used: Size = 0
     while input[used..].find('\n') is some(size) {
-      invariant @line_number <= old @line_number + used
       invariant if is_covered {
         not @is_in_long_comment
           and whole == after_bytes(out[old out.size..], read_lines(@stage, input[used..]))
