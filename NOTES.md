@@ -2,22 +2,33 @@
 
 ## Rules that must always hold
 1. Any file, however odd or damaged, comes back byte for byte from its listing, with LF or CR LF
-   line ends.
+   line ends, and with or without `--salvage` or `--dialect`.
 2. Wherever plain text would be tokenized differently from the original, the listing has an escape.
    A program that was simply typed in has none, except for a `{` or a space at the end of a line.
 3. A keyword's byte inside a string is never expanded. Nor is one in a remark, in DATA or in an
    embedded number.
 4. Nothing in a file can hide from the reader or act on their terminal. A listing is printable
    ASCII, and tricks get a note.
-5. Memory doesn't grow with the input, even with one long comment, and no input crashes the command.
+5. Memory doesn't grow with the input, even with one long comment or one long stretch of damage, and
+   no input crashes the command.
 6. A mistake in a listing is reported and never guessed at, a run that fails leaves the file that
    `-o` names as it was, and no run changes its input.
 7. A keyword's bytes never change, or old files and old listings would be converted differently.
 8. A CR never makes part of a listing vanish without an error.
+9. Salvage never touches a sound file. One with a signature, whole lines with rising numbers and an
+   end marker lists the same with `--salvage` as without, whatever follows the marker.
+10. A listing doesn't depend on the pieces in which the file arrives.
 
 ## Other rules
 - The file format, the dialects and the listing's syntax are the invented ones in README.md.
 - A damaged or unknown file is listed, with a note and exit code 0.
+- Salvage makes exactly the guess that README.md gives, even where a cleverer one would save more.
+  Strings, remarks and tricks are those of the lines that it lists, and damage gets only its one note.
+- Salvage looks about nine full lines ahead, so from a pipe its listing lags that far behind.
+- Under `--dialect`, a file that's too short for a signature doesn't have one. An empty file gets the
+  note on its signature and `.cut`, but no note on damage.
+- `tokenize` stores a `.damaged` row's bytes without asking whether they're damage, and takes any
+  spaces or tabs before `no-signature`.
 - A listing needs no closing line, since deleting `.bytes` lines is how unwanted bytes are stripped.
 - A byte above 127 in text is escaped, but gets no note unless it's a keyword's.
 - In heron and magpie, `FF` in code takes the next byte with it even if they make no keyword. So
