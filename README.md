@@ -53,6 +53,7 @@ letter, a digit or a point, and aren't followed by a point or by an escape such 
 |-|-|
 | `.dialect NAME` | The signature. It comes first. `none` is for a file with no known signature, which is all `.bytes` |
 | `10 PRINT` | A line, numbered from 0 to 65534. Its text starts after one space |
+| `.damaged 00 14` | Bytes among a dialect's lines, stored where the row stands. Deleting the rows drops the damage |
 | `.end` | The end marker |
 | `.cut` | Nothing. It replaces `.end` in a file that has no end marker |
 | `.bytes 48 49` | Bytes after `.end` or `.cut` |

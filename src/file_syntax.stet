@@ -72,6 +72,8 @@ pub spec fn directive(stage: Stage, line: [u8]) -> Step? {
       Step { stage: :raw_bytes, bytes: [0xFF, 0xFF] }
     } else if name == ".cut" and operands.size == 0 {
       Step { stage: :raw_bytes, bytes: [] }
+    } else if name == ".damaged" {
+      Step { stage, bytes: try hex_values(operands.word_list()) }
     } else {
       none
     }

@@ -170,6 +170,10 @@ fn FromListing.read_directive(edit self, line: [u8], edit out: List<u8>) fails P
       if @stage != :raw_bytes { fail @misplaced() }
       read_hex(operands, edit out)
     }
+    ".damaged" => {
+      if @stage is not :lines(_) { fail @misplaced() }
+      read_hex(operands, edit out)
+    }
     else => fail Problem.unknown_line
   }
 }

@@ -22,6 +22,11 @@ test "each kind of line" {
   expect restored(".dialect none\n").is_empty()
 }
 
+test "a .damaged row's bytes are stored where it stands" {
+  expect restored(".dialect wren\n.damaged 07\n1 A\n.damaged fF FF ; |;.|\n.damaged\n2\n.end\n")
+    == [0xB1, 0x2D, 'W', 7, 0, 1, 1, 'A', 0xFF, 0xFF, 0, 2, 0, 0xFF, 0xFF]
+}
+
 test "a semicolon in a program line isn't a comment" {
   expect restored(".dialect wren\n1 A;B\n.cut") == [0xB1, 0x2D, 'W', 0, 1, 3, 'A', ';', 'B']
 }
@@ -70,6 +75,15 @@ test mistake_in {
   ".dialect none\n.bytes 0"      => (2, 1, :bad_hex)
   ".dialect none\n.bytes +1"     => (2, 1, :bad_hex)
   ".dialect none\n.bytes 0011"   => (2, 1, :bad_hex)
+}
+
+test "a .damaged row is a mistake anywhere but among a dialect's lines" {
+  expect mistake_in(".damaged 41") == (1, 1, :no_dialect)
+  expect mistake_in(".dialect none\n.damaged 41") == (2, 1, :line_after_end)
+  expect mistake_in(".dialect wren\n10 CLS\n.end\n.damaged 41\n") == (4, 1, :line_after_end)
+  expect mistake_in(".dialect wren\n.cut\n.damaged 41") == (3, 1, :line_after_end)
+  expect mistake_in(".dialect wren\n.damaged 4\n.end") == (2, 1, :bad_hex)
+  expect mistake_in(".dialect wren\n.damaged FF FF\n") == (3, 1, :no_end)
 }
 
 test "a line that's too long is refused before its end arrives" {
@@ -177,17 +191,18 @@ test "a CR either ends its line or is reported, wherever it is and however it ar
   }
 }
 
-// README.md's order of lines is .dialect, numbered lines, .end or .cut, and then .bytes.
+// README.md's order of lines is .dialect, numbered lines and .damaged, .end or .cut, and then
+// .bytes.
 test "every other order of up to four lines is refused" {
-  kinds = [".dialect wren", ".dialect none", "10 A", ".end", ".cut", ".bytes 00"]
+  kinds = [".dialect wren", ".dialect none", "10 A", ".damaged 00", ".end", ".cut", ".bytes 00"]
   count = each(0..=4)
-  for choice in 0..6.pow(count) {
-    lines = List.filled_by(count, at => kinds[choice / 6.pow(at) % 6])
+  for choice in 0..kinds.size.pow(count) {
+    lines = List.filled_by(count, at => kinds[choice / kinds.size.pow(at) % kinds.size])
     ending = lines.find_where(line => line == ".end" or line == ".cut")
     is_in_order = match lines {
       [".dialect none", ..] => lines[1..].all(line => line == ".bytes 00")
       [".dialect wren", ..] => ending is some(at)
-        and lines[1..at].all(line => line == "10 A")
+        and lines[1..at].all(line => line is "10 A" | ".damaged 00")
         and lines[at + 1..].all(line => line == ".bytes 00")
       else => false
     }

@@ -9,7 +9,7 @@ pub table Problem       | message: LogLine {
   body_too_long         | "the line takes more than 255 bytes once it's tokenized"
   line_too_long         | "only a comment can be longer than 4096 bytes"
   stray_cr              | "a carriage return has to be followed by a line feed. To store one, use \{$0D}"
-  unknown_line          | "expected a line number, a comment, .dialect NAME, .end, .cut or .bytes"
+  unknown_line          | "expected a line number, a comment, .dialect NAME, .damaged, .end, .cut or .bytes"
   bad_line_number       | "expected a line number from 0 to 65534, and then a space"
   no_dialect            | "a listing has to start with .dialect"
   unknown_dialect       | "the dialect has to be wren, heron, magpie or none"
