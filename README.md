@@ -52,6 +52,7 @@ letter, a digit or a point, and aren't followed by a point or by an escape such 
 | Line | Stands for |
 |-|-|
 | `.dialect NAME` | The signature. It comes first. `none` is for a file with no known signature, which is all `.bytes` |
+| `.dialect NAME no-signature` | Nothing. It comes first instead, and only chooses the dialect, which can't be `none` |
 | `10 PRINT` | A line, numbered from 0 to 65534. Its text starts after one space |
 | `.damaged 00 14` | Bytes among a dialect's lines, stored where the row stands. Deleting the rows drops the damage |
 | `.end` | The end marker |

@@ -98,6 +98,9 @@ pub spec fn dialect_named(name: [u8]) -> Step? {
     return Step { stage: :lines(:magpie), bytes: [0xB1, 0x2D, 'M'] }
   }
 
+  if name == "wren no-signature" { return Step { stage: :lines(:wren), bytes: [] } }
+  if name == "heron no-signature" { return Step { stage: :lines(:heron), bytes: [] } }
+  if name == "magpie no-signature" { return Step { stage: :lines(:magpie), bytes: [] } }
   if name == "none" { Step { stage: :raw_bytes, bytes: [] } } else { none }
 }
 

@@ -154,9 +154,8 @@ fn FromListing.read_directive(edit self, line: [u8], edit out: List<u8>) fails P
     succeeds and takes(step, @stage, old out, out)
   }
 
-  name_size = line.find_where(c => c.is_space()) else line.size
-  operands = line[name_size..].trim()
-  match line[..name_size] {
+  (name, operands) = cut_word(line)
+  match name {
     ".dialect" => {
       if @stage != :start { fail Problem.second_dialect }
       @read_dialect(operands, edit out)
@@ -178,6 +177,12 @@ fn FromListing.read_directive(edit self, line: [u8], edit out: List<u8>) fails P
   }
 }
 
+// The first word, and the rest without the spaces around it.
+fn cut_word(text: [u8]) -> ([u8], [u8]) {
+  size = text.find_where(c => c.is_space()) else text.size
+  (text[..size], text[size..].trim())
+}
+
 fn read_hex(operands: [u8], edit out: List<u8>) fails Problem {
   spec whole = file_syntax.hex_values(operands.word_list())
   claim (old out).is_prefix_of(out)
@@ -192,19 +197,23 @@ fn read_hex(operands: [u8], edit out: List<u8>) fails Problem {
   }
 }
 
-fn FromListing.read_dialect(edit self, name: [u8], edit out: List<u8>) fails Problem {
+fn FromListing.read_dialect(edit self, operands: [u8], edit out: List<u8>) fails Problem {
   claim (old out).is_prefix_of(out)
-  claim if file_syntax.dialect_named(name) is some(step) {
+  claim if file_syntax.dialect_named(operands) is some(step) {
     succeeds and takes(step, @stage, old out, out)
   }
 
+  (name, option) = cut_word(operands)
+  has_signature = option.is_empty()
+  if not has_signature and option != "no-signature" { fail Problem.unknown_dialect }
   if name == "none" {
+    if not has_signature { fail Problem.no_signature_for_none }
     @stage = :raw_bytes
     return
   }
 
   dialect = Dialect.from_name(name.utf8_lossy()) else fail Problem.unknown_dialect
-  out.extend(dialect.signature)
+  if has_signature { out.extend(dialect.signature) }
   @stage = :lines(dialect)
 }
 

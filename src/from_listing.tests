@@ -27,6 +27,16 @@ test "a .damaged row's bytes are stored where it stands" {
     == [0xB1, 0x2D, 'W', 7, 0, 1, 1, 'A', 0xFF, 0xFF, 0, 2, 0, 0xFF, 0xFF]
 }
 
+test "no-signature chooses a dialect and stores no bytes" {
+  expect restored(".dialect heron no-signature\n1 PRINT\n.cut") == [0, 1, 1, 0x80]
+  expect restored(".dialect\twren \t no-signature ; lost\n1 PRINT\n.cut") == [0, 1, 1, 0x95]
+  expect restored(".dialect magpie no-signature\n.cut").is_empty()
+
+  expect mistake_in(".dialect none no-signature") == (1, 1, :no_signature_for_none)
+  operands = each("no-signature", "emu no-signature", "wren signature", "wren no-signature 1")
+  expect mistake_in(".dialect {operands}\n.end") == (1, 1, :unknown_dialect)
+}
+
 test "a semicolon in a program line isn't a comment" {
   expect restored(".dialect wren\n1 A;B\n.cut") == [0xB1, 0x2D, 'W', 0, 1, 3, 'A', ';', 'B']
 }

@@ -13,6 +13,7 @@ pub table Problem       | message: LogLine {
   bad_line_number       | "expected a line number from 0 to 65534, and then a space"
   no_dialect            | "a listing has to start with .dialect"
   unknown_dialect       | "the dialect has to be wren, heron, magpie or none"
+  no_signature_for_none | "no-signature can only follow wren, heron or magpie"
   second_dialect        | "a listing has only one .dialect"
   bytes_before_end      | ".bytes has to come after .end or .cut"
   line_after_end        | "the program has ended, so only .bytes can come here"
