@@ -6,18 +6,24 @@ import io
 import ./from_listing { FromListing }
 import ./mistakes { BadListing }
 import ./streaming { Converter }
-import ./to_listing { ToListing }
+import ./to_listing { Salvage, ToListing }
 
 // Turns tokenized programs into listings, and listings back into the same bytes.
 type Command =
-  | list(file: cli.FileOrDash?, Options)      // write a program file's listing
+  | list(file: cli.FileOrDash?, ListOptions)  // write a program file's listing
   | tokenize(file: cli.FileOrDash?, Options)  // write a listing's program file
 
 data Options {
   out: cli.File?,  // write to this file, all or nothing, and not to standard output
 }
 
+data ListOptions {
+  out: cli.File?,  // write to this file, all or nothing, and not to standard output
+  salvage: Bool,   // set damage aside, and carry on with the lines that follow it
+}
+
 Command is cli.Cli
+ListOptions is cli.Cli { out as "-o --out FILE" }
 Options is cli.Cli { out as "-o --out FILE" }
 
 type OutputIsInput {}
@@ -38,9 +44,14 @@ fn convert<C: Converter + Plain>(take converter: C, input: Path?, output: Path?)
   io.save_or_print(output, write => streaming.convert(edit converter, edit reader, write))
 }
 
+fn salvage_of(options: ListOptions) -> Salvage {
+  if options.salvage { :on } else { :off }
+}
+
 fn run(command: Command) {
   match command {
-    :list(file, options) => convert(ToListing(), file?.path(), options.out?.path())
+    :list(file, options) =>
+      convert(ToListing(salvage_of(options)), file?.path(), options.out?.path())
     :tokenize(file, options) => convert(FromListing(), file?.path(), options.out?.path())
   }
 }

@@ -131,6 +131,7 @@ test "wrong arguments exit with 2" with scenarios {
       == CommandResult { exit_code: 2, stderr: "relist: the output would replace the input\n" }
     expect read_file_bytes("hi.prg") == program
     expect run_command("").exit_code == 2
+    expect run_command("tokenize --salvage", input: listing).exit_code == 2
     expect run_command("--help").stdout.contains("usage")
   })
 }
@@ -157,6 +158,7 @@ test "output keeps up with input that hasn't ended" with scenarios {
   text = "10 {"X".repeat(255)}\n"
   (command, head, piece) = each(
     ("list", concat([program[..3]]), concat([line])),
+    ("list --salvage", concat([program[..3]]), concat([line])),
     ("list", concat(["not a program"]), concat([line])),
     ("tokenize", concat([".dialect wren\n"]), concat([text])),
   )
@@ -173,5 +175,91 @@ test "output keeps up with input that hasn't ended" with scenarios {
 
     expect process.exit_code() is none
     process.signal(:kill)
+  })
+}
+
+// Tokenizes the text, lists the file with these options in each way that it can be read and
+// written, and checks that the listing gives the file back.
+fn expect_salvaged(text: Str, options: Str, expected: Str) {
+  with_tool(() => {
+    expect run_command("tokenize -o a.prg", input: text) == CommandResult {}
+    file = read_file_bytes("a.prg") else panic("a.prg is missing")
+    expect run_command("list {options} a.prg") == CommandResult { stdout: expected }
+    expect trickled("list {options}", file) == expected.bytes
+    expect run_command("list {options} -o a.lst", input: file) == CommandResult {}
+    expect read_file("a.lst") == expected
+    expect run_command("tokenize a.lst -o back.prg") == CommandResult {}
+    expect read_file_bytes("back.prg") == file
+  })
+}
+
+test "--salvage carries on after a line that lost a byte" with scenarios {
+  text = """
+    .dialect wren
+    10 CLS
+    .damaged 00 14 15 95 20 ; a byte of this line was dropped
+    .damaged 22 59 4f 55 20 52 45 20 49 4e 20 41 20 43 41 56 45 22
+    30 INPUT A$
+    40 GOTO 20
+    .end
+    .bytes 48 49
+
+    """
+  expect_salvaged(
+    text,
+    "--salvage",
+    """
+      .dialect wren
+      10 CLS
+      ; note: damage starts at offset 7
+      .damaged 00 14 15 95 20 22 59 4F 55 20 52 45 20 49 4E 20  ; |.... "YOU RE IN |
+      .damaged 41 20 43 41 56 45 22                             ; |A CAVE"|
+      30 INPUT A$
+      40 GOTO 20
+      .end
+      ; note: there are bytes after the end of the program
+      .bytes 48 49                                            ; |HI|
+
+      """,
+  )
+}
+
+// Eight lines, ten apart, that say "A" to "H".
+fn eight_lines(first: Int, keyword: Str) -> Text {
+  List.filled_by(8, at => "{first + 10 * at} {keyword} \"{Char('A' + u8(at))}\"\n").join("")
+}
+
+test "damage with no run after it takes the rest of the file" with scenarios {
+  says = eight_lines(30, "SAY")
+  text = ".dialect magpie\n10 WIPE\n.damaged 00 14 86 C1 20 22 48 49 22\n{says}100 HALT\n120 WIPE\n.cut\n"
+  expect_salvaged(
+    text,
+    "--salvage",
+    """
+      .dialect magpie
+      10 WIPE
+      ; note: damage starts at offset 7
+      .damaged 00 14 86 C1 20 22 48 49 22                       ; |.... "HI"|
+      {says}; note: damage starts at offset 80
+      .damaged 00 64 01 D0 00 78 01 D4                          ; |.d...x..|
+      .cut
+      ; note: the file stops before its end marker
+
+      """,
+  )
+}
+
+test "--salvage alone lists a file with no known signature as before" with scenarios {
+  with_tool(() => {
+    expect run_command("list --salvage", input: program[1..])
+      == run_command("list", input: program[1..])
+  })
+}
+
+test "a .damaged row after the end exits with 1" with scenarios {
+  stderr = "relist: line 4, column 1: the program has ended, so only .bytes can come here\n"
+  with_tool(() => {
+    expect run_command("tokenize -o d.prg", input: ".dialect wren\n10 CLS\n.end\n.damaged 41\n")
+      == CommandResult { exit_code: 1, stderr }
   })
 }

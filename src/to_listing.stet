@@ -10,6 +10,7 @@ import ./layout { end_marker, is_cut_short, line_header_size, max_body_size }
 import ./lister { Lister, are_possible, hex_digit, max_text_size }
 import ./modes { Tables }
 import ./numbers { short_decimal }
+import ./salvage { ends_damage, starts_damage }
 import ./streaming { Converter }
 import ./syntax { bytes_of, hex_value, is_printable }
 import ./tricks
@@ -18,9 +19,25 @@ const bytes_per_row = 16
 
 type Stage = signature | lines(Dialect) | just_ended | raw_bytes
 
-pub type ToListing { stage: Stage = :signature, lister: Lister, last_number: u16? }
+// A row of damage can't be listed until it's known whether the damage ends inside it.
+const salvage_window = bytes_per_row - 1 + salvage.lookahead
 
-pub fn ToListing.new() -> ToListing { ToListing { lister: Lister(), last_number: none } }
+pub type Salvage = off | on
+
+pub type ToListing {
+  salvage: Salvage,
+  stage: Stage = :signature,
+  lister: Lister,
+  last_number: u16?,
+  is_in_damage: Bool = false,
+
+  // How many of the file's bytes came before this turn's input.
+  pub readonly offset: Int = 0,
+}
+
+pub fn ToListing.new(salvage: Salvage = :off) -> ToListing {
+  ToListing { salvage, lister: Lister(), last_number: none }
+}
 
 // How far the listing that's been written has got.
 pub spec fn ToListing.listing_stage(self) -> file_syntax.Stage {
@@ -33,42 +50,18 @@ pub spec fn ToListing.listing_stage(self) -> file_syntax.Stage {
 
 pub ToListing is Converter {
   fn feed(edit self, input: [u8], edit out: List<u8>) -> Size {
-    // Less than one line is ever held over.
-    claim 0 <= input.size - result < line_header_size + max_body_size
-    claim if @listing_stage() is :lines(_) { is_cut_short(input[result..]) }
+    // Less than one line is ever held over, or with salvage, less than it has to look at.
+    claim 0 <= input.size - result < salvage_window
+    claim if @salvage == :off { input.size - result < line_header_size + max_body_size }
+    claim if @salvage == :off and @listing_stage() is :lines(_) { is_cut_short(input[result..]) }
 
     // It writes whole lines, which stand for just the bytes that it used.
     spec from = (old self).listing_stage()
     claim adds_lines(old out, out, from, @listing_stage(), input[..result])
     claim is_ascii_lines(out[old out.size..])
 
-    var used: Size = 0
-    if @stage == :signature and input.size >= signature_size {
-      used = @list_signature(input, edit out)
-    }
-
-    if @stage is :lines(dialect) {
-      spec (before, at) = (out, used)
-      used += @list_lines(dialect, input[used..], edit out)
-      proof next_lines(
-        old out,
-        before,
-        out,
-        from,
-        :lines(dialect),
-        @listing_stage(),
-        input,
-        at,
-        used,
-      )
-    }
-
-    if @stage is :just_ended | :raw_bytes {
-      spec (before, at) = (out, used)
-      used += @list_full_rows(input[used..], edit out)
-      proof next_lines(old out, before, out, from, :raw_bytes, :raw_bytes, input, at, used)
-    }
-
+    used = @list_input(input, edit out, is_last: false)
+    @offset += used
     used
   }
 
@@ -77,16 +70,51 @@ pub ToListing is Converter {
     claim adds_lines(old out, out, from, :raw_bytes, rest)
     claim is_ascii_lines(out[old out.size..])
 
+    used = @list_input(rest, edit out, is_last: true)
+    spec (listed, stage) = (out, @listing_stage())
     match @stage {
       :signature => @list_unknown_dialect(edit out)
-      :lines(dialect) => @list_cut(dialect, rest, edit out)
+      :lines(dialect) => @list_cut(dialect, rest[used..], edit out)
       :just_ended | :raw_bytes => {}
     }
 
+    proof next_lines(old out, listed, out, from, stage, :raw_bytes, rest, used, used)
     spec before = out
-    list_rows(rest, edit out)
-    proof more_lines(old out, before, out, from, :raw_bytes, :raw_bytes, [], rest)
+    list_rows(rest[used..], edit out)
+    proof next_lines(old out, before, out, from, :raw_bytes, :raw_bytes, rest, used, rest.size)
   }
+}
+
+// Lists what it can from the start of the input, and returns its size. If `is_last`, the file ends
+// where the input does.
+fn ToListing.list_input(edit self, input: [u8], edit out: List<u8>, is_last: Bool) -> Size {
+  claim 0 <= input.size - result < salvage_window
+  claim if @salvage == :off or is_last {
+    input.size - result < line_header_size + max_body_size
+      and (@stage is not :lines(_) or is_cut_short(input[result..]))
+  }
+
+  spec from = (old self).listing_stage()
+  claim adds_lines(old out, out, from, @listing_stage(), input[..result])
+
+  var used: Size = 0
+  if @stage == :signature and input.size >= signature_size {
+    used = @list_signature(input, edit out)
+  }
+
+  if @stage is :lines(dialect) {
+    spec (before, at) = (out, used)
+    used += @list_lines(dialect, input[used..], @offset + used, edit out, is_last)
+    proof next_lines(old out, before, out, from, :lines(dialect), @listing_stage(), input, at, used)
+  }
+
+  if @stage is :just_ended | :raw_bytes {
+    spec (before, at) = (out, used)
+    used += @list_full_rows(input[used..], edit out)
+    proof next_lines(old out, before, out, from, :raw_bytes, :raw_bytes, input, at, used)
+  }
+
+  used
 }
 
 fn ToListing.list_signature(edit self, input: [u8], edit out: List<u8>) -> Size {
@@ -120,21 +148,43 @@ fn ToListing.list_unknown_dialect(edit self, edit out: List<u8>) {
   @stage = :raw_bytes
 }
 
-// Lists the whole lines at the start of the input, and returns their size.
-fn ToListing.list_lines(edit self, dialect: Dialect, input: [u8], edit out: List<u8>) -> Size {
+// Lists the whole lines and the damage at the start of the input, and returns their size. The input
+// starts at `offset` in the file.
+fn ToListing.list_lines(
+  edit self,
+  dialect: Dialect,
+  input: [u8],
+  offset: Int,
+  edit out: List<u8>,
+  is_last: Bool,
+) -> Size {
   proved require @stage == :lines(dialect)
-  claim result <= input.size
-  claim @stage == :just_ended or (@stage == :lines(dialect) and is_cut_short(input[result..]))
+  claim result <= input.size and (@stage == :just_ended or @stage == :lines(dialect))
+  claim if @stage != :just_ended {
+    input.size - result < salvage_window
+      and (is_cut_short(input[result..]) or (@salvage != :off and not is_last))
+  }
+
   claim adds_lines(old out, out, :lines(dialect), @listing_stage(), input[..result])
 
   spec stage = @listing_stage()
   tables = Tables.of(dialect)
   var used: Size = 0
-  while input.be16(used) is some(number) {
+  while used < input.size {
     // What's been written stands for the input that's been used.
     invariant adds_lines(old out, out, stage, stage, input[..used])
 
     spec before = out
+    if @salvage != :off {
+      if not is_last and input.size - used < salvage_window { break }
+      if @list_damage(dialect, input[used..], offset + used, edit out) is some(size) {
+        proof next_lines(old out, before, out, stage, stage, stage, input, used, used + size)
+        used += size
+        continue
+      }
+    }
+
+    number = input.be16(used) else break
     if number == end_marker {
       out.extend(".end\n")
       proof {
@@ -163,6 +213,38 @@ fn ToListing.list_lines(edit self, dialect: Dialect, input: [u8], edit out: List
   }
 
   used
+}
+
+// If the input starts with damage, lists one row of it and returns the row's size.
+fn ToListing.list_damage(
+  edit self,
+  dialect: Dialect,
+  input: [u8],
+  offset: Int,
+  edit out: List<u8>,
+) -> Size? {
+  require not input.is_empty()
+  claim if result is some(size) {
+    1 <= size <= input.size
+      and adds_lines(old out, out, :lines(dialect), :lines(dialect), input[..size])
+  } else {
+    out == old out
+  }
+
+  was_in_damage = @is_in_damage
+  @is_in_damage = if was_in_damage {
+    not ends_damage(input)
+  } else {
+    starts_damage(input, @last_number)
+  }
+
+  if not @is_in_damage { return none }
+  if not was_in_damage { write_note("damage starts at offset {offset}", edit out) }
+
+  var size: Size = 1
+  while size < min(bytes_per_row, input.size) and not ends_damage(input[size..]) { size += 1 }
+  list_row(".damaged", input[..size], edit out)
+  size
 }
 
 spec fn numbered(number: u16, text: [u8]) -> [u8] {
@@ -203,9 +285,8 @@ fn ToListing.write_line_notes(
 
 // What's left of a last line is kept in hex, and shown in a comment for the reader.
 fn ToListing.list_cut(edit self, dialect: Dialect, rest: [u8], edit out: List<u8>) {
+  proved require is_cut_short(rest)
   claim adds_lines(old out, out, :lines(dialect), :raw_bytes, [])
-
-  if not is_cut_short(rest) { panic("feed lists every whole line") }
 
   out.extend(".cut\n")
   prove adds_lines(old out, out, :lines(dialect), :raw_bytes, [])
@@ -259,15 +340,23 @@ fn list_rows(bytes: [u8], edit out: List<u8>) {
   while used < bytes.size {
     end = min(used + bytes_per_row, bytes.size)
     spec before = out
-    list_row(bytes[used..end], edit out)
+    list_row(".bytes", bytes[used..end], edit out)
     proof next_lines(old out, before, out, :raw_bytes, :raw_bytes, :raw_bytes, bytes, used, end)
     used = end
   }
 }
 
-fn list_row(row: [u8], edit out: List<u8>) {
+// Whether a row of hex can start with this word at this stage of a listing.
+spec fn is_row_word(word: [u8], stage: file_syntax.Stage) -> Bool {
+  (word == ".bytes" and stage == :raw_bytes) or (word == ".damaged" and stage is :lines(_))
+}
+
+fn list_row(word: Str, row: [u8], edit out: List<u8>) {
   require 1 <= row.size <= bytes_per_row
-  claim adds_lines(old out, out, :raw_bytes, :raw_bytes, row)
+  proved require word == ".bytes" or word == ".damaged"
+  claim every stage: file_syntax.Stage {
+    if is_row_word(word, stage) { adds_lines(old out, out, stage, stage, row) }
+  }
 
   var hex = [u8(' '); 3 * bytes_per_row], shown = [u8('.'); bytes_per_row]
   for at, byte in row {
@@ -276,8 +365,8 @@ fn list_row(row: [u8], edit out: List<u8>) {
     if byte is ' '..='~' { shown[at] = byte }
   }
 
-  proof reads_row(row, hex, shown[..row.size])
-  out.extend(".bytes")
+  proof reads_row(word, row, hex, shown[..row.size])
+  out.extend(word)
   out.extend(hex)
   out.extend("  ; |")
   out.extend(shown[..row.size])

@@ -55,19 +55,22 @@ proof fn reads_hex(text: [u8], row: [u8]) {
   if row.size > 0 { reads_hex(text[3..], row[1..]) }
 }
 
-proof fn reads_row(row: [u8], hex: [u8], shown: [u8]) {
+proof fn reads_row(word: [u8], row: [u8], hex: [u8], shown: [u8]) {
+  require word == ".bytes" or word == ".damaged"
   require 1 <= row.size <= bytes_per_row, hex.size == 3 * bytes_per_row, shown.size == row.size
   require has_hex(hex, row), every i in 3 * row.size..hex.size { hex[i] == ' ' }
   require every c in hex { c is ' ' | '0'..='9' | 'A'..='F' }, is_printable(shown)
 
-  spec line = ".bytes".bytes + hex + "  ; |".bytes + shown + ['|']
-  claim read_line(:raw_bytes, line) == Step { stage: :raw_bytes, bytes: row }
+  spec line = word + hex + "  ; |".bytes + shown + ['|']
+  claim every stage: file_syntax.Stage {
+    if is_row_word(word, stage) { read_line(stage, line) == Step { stage, bytes: row } }
+  }
 
   size = 3 * row.size
   prove hex[0] == ' '
     and hex[1] == hex_digit(row[0] >> 4)
     and hex[size - 1] == hex_digit(row[row.size - 1] & 15)
-  prove line.find(';') == 56
+  prove line.find(';') == word.size + 50
 
   trims([' '], hex[1..size], hex[size..] + "  ".bytes)
   reads_hex(hex[..size], row)

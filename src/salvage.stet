@@ -1,0 +1,48 @@
+// Guesses where damage starts and ends, as README.md gives it. Each function takes the file from
+// some place on: either all the rest of it, or at least `lookahead` bytes.
+import ./layout { end_marker, is_cut_short, line_header_size, max_body_size }
+
+const lines_per_run = 8
+const max_line_size = line_header_size + max_body_size
+
+// The furthest that a guess looks is to the end of a run that starts at a line's last byte.
+pub const lookahead = max_line_size - 1 + lines_per_run * max_line_size
+
+// Whether damage starts here, where a line should.
+pub fn starts_damage(bytes: [u8], last_number: u16?) -> Bool {
+  number = bytes.be16(0) else return false
+  if number == end_marker or starts_run(bytes) { return false }
+  if hides_run(bytes) { return true }
+  not is_cut_short(bytes) and last_number is some(last) and number <= last
+}
+
+// Whether damage that has reached this place ends before it.
+pub fn ends_damage(bytes: [u8]) -> Bool { starts_run(bytes) and not hides_run(bytes) }
+
+fn starts_run(bytes: [u8]) -> Bool {
+  var at: Size = 0, last = -1
+  for count in 0..lines_per_run {
+    number = bytes.be16(at) else return false
+    if number == end_marker { return count > 0 or bytes.size == 2 }
+    if number <= last { return false }
+    length = bytes.get(at + 2) else return false
+    at += line_header_size + length
+    if at > bytes.size { return false }
+    last = number
+  }
+
+  true
+}
+
+// Whether a run starts inside the line that the bytes start with, whole or cut short.
+fn hides_run(bytes: [u8]) -> Bool {
+  // With no length there's no room for a run, and the end marker isn't a line.
+  length = bytes.get(2) else return false
+  if bytes.be16(0) == end_marker { return false }
+
+  for at in 1..min(line_header_size + Int(length), bytes.size) {
+    if starts_run(bytes[at..]) { return true }
+  }
+
+  false
+}
