@@ -3,6 +3,7 @@ must only panic explicitly
 
 import cli
 import io
+import ./dialects { Dialect }
 import ./from_listing { FromListing }
 import ./mistakes { BadListing }
 import ./streaming { Converter }
@@ -18,12 +19,13 @@ data Options {
 }
 
 data ListOptions {
-  out: cli.File?,  // write to this file, all or nothing, and not to standard output
-  salvage: Bool,   // set damage aside, and carry on with the lines that follow it
+  out: cli.File?,     // write to this file, all or nothing, and not to standard output
+  salvage: Bool,      // set damage aside, and carry on with the lines that follow it
+  dialect: Dialect?,  // salvage the file as this dialect, even if its signature is lost
 }
 
 Command is cli.Cli
-ListOptions is cli.Cli { out as "-o --out FILE" }
+ListOptions is cli.Cli { out as "-o --out FILE", dialect as "--dialect NAME" }
 Options is cli.Cli { out as "-o --out FILE" }
 
 type OutputIsInput {}
@@ -45,6 +47,7 @@ fn convert<C: Converter + Plain>(take converter: C, input: Path?, output: Path?)
 }
 
 fn salvage_of(options: ListOptions) -> Salvage {
+  if options.dialect is some(dialect) { return :as_dialect(dialect) }
   if options.salvage { :on } else { :off }
 }
 

@@ -132,6 +132,11 @@ test "wrong arguments exit with 2" with scenarios {
     expect read_file_bytes("hi.prg") == program
     expect run_command("").exit_code == 2
     expect run_command("tokenize --salvage", input: listing).exit_code == 2
+    expect run_command("tokenize --dialect wren", input: listing).exit_code == 2
+    for name in ["none", "emu", "WREN"] {
+      expect run_command("list --dialect {name} hi.prg").exit_code == 2
+    }
+
     expect run_command("--help").stdout.contains("usage")
   })
 }
@@ -159,6 +164,7 @@ test "output keeps up with input that hasn't ended" with scenarios {
   (command, head, piece) = each(
     ("list", concat([program[..3]]), concat([line])),
     ("list --salvage", concat([program[..3]]), concat([line])),
+    ("list --dialect wren", concat(["not a program"]), concat([line])),
     ("list", concat(["not a program"]), concat([line])),
     ("tokenize", concat([".dialect wren\n"]), concat([text])),
   )
@@ -247,6 +253,40 @@ test "damage with no run after it takes the rest of the file" with scenarios {
 
       """,
   )
+}
+
+test "--dialect finds the lines after a damaged signature" with scenarios {
+  prints = eight_lines(10, "PRINT")
+  text = ".dialect heron no-signature\n.damaged B1 2D 49\n{prints}"
+    + ".damaged{" 00".repeat(17)} 41 56 45 22\n5 CLS\n110 GOTO 300\n.end\n"
+  expected = """
+    .dialect heron no-signature
+    ; note: the file doesn't start with heron's signature
+    ; note: damage starts at offset 0
+    .damaged B1 2D 49                                         ; |.-I|
+    {prints}; note: damage starts at offset 67
+    .damaged 00 00 00 00 00 00 00 00 00 00 00 00 00 00 00 00  ; |................|
+    .damaged 00 41 56 45 22                                   ; |.AVE"|
+    5 CLS
+    ; note on line 5: its number isn't above that of the line before
+    110 GOTO 300
+    .end
+
+    """
+  expect_salvaged(text, each("--dialect heron", "--salvage --dialect heron"), expected)
+}
+
+test "--dialect on a file with no lines" with scenarios {
+  expected = """
+    .dialect wren no-signature
+    ; note: the file doesn't start with wren's signature
+    ; note: damage starts at offset 0
+    .damaged 48 45 4C 4C 4F                                   ; |HELLO|
+    .cut
+    ; note: the file stops before its end marker
+
+    """
+  expect_salvaged(".dialect none\n.bytes 48 45 4C 4C 4F\n", "--dialect wren", expected)
 }
 
 test "--salvage alone lists a file with no known signature as before" with scenarios {

@@ -22,14 +22,18 @@ type Stage = signature | lines(Dialect) | just_ended | raw_bytes
 // A row of damage can't be listed until it's known whether the damage ends inside it.
 const salvage_window = bytes_per_row - 1 + salvage.lookahead
 
-pub type Salvage = off | on
+// With `as_dialect`, a file is salvaged in that dialect whatever it starts with.
+pub type Salvage = off | on | as_dialect(Dialect)
+
+// After a lost signature there's damage, but it gets no note until it's known to have a byte.
+type Damage = absent | unnoted | noted
 
 pub type ToListing {
   salvage: Salvage,
   stage: Stage = :signature,
   lister: Lister,
   last_number: u16?,
-  is_in_damage: Bool = false,
+  damage: Damage = :absent,
 
   // How many of the file's bytes came before this turn's input.
   pub readonly offset: Int = 0,
@@ -72,12 +76,7 @@ pub ToListing is Converter {
 
     used = @list_input(rest, edit out, is_last: true)
     spec (listed, stage) = (out, @listing_stage())
-    match @stage {
-      :signature => @list_unknown_dialect(edit out)
-      :lines(dialect) => @list_cut(dialect, rest[used..], edit out)
-      :just_ended | :raw_bytes => {}
-    }
-
+    if @stage is :lines(dialect) { @list_cut(dialect, rest[used..], edit out) }
     proof next_lines(old out, listed, out, from, stage, :raw_bytes, rest, used, used)
     spec before = out
     list_rows(rest[used..], edit out)
@@ -89,6 +88,7 @@ pub ToListing is Converter {
 // where the input does.
 fn ToListing.list_input(edit self, input: [u8], edit out: List<u8>, is_last: Bool) -> Size {
   claim 0 <= input.size - result < salvage_window
+  claim if is_last { @stage != :signature }
   claim if @salvage == :off or is_last {
     input.size - result < line_header_size + max_body_size
       and (@stage is not :lines(_) or is_cut_short(input[result..]))
@@ -98,7 +98,7 @@ fn ToListing.list_input(edit self, input: [u8], edit out: List<u8>, is_last: Boo
   claim adds_lines(old out, out, from, @listing_stage(), input[..result])
 
   var used: Size = 0
-  if @stage == :signature and input.size >= signature_size {
+  if @stage == :signature and (is_last or input.size >= signature_size) {
     used = @list_signature(input, edit out)
   }
 
@@ -121,6 +121,11 @@ fn ToListing.list_signature(edit self, input: [u8], edit out: List<u8>) -> Size 
   claim result <= input.size and @stage is :lines(_) | :raw_bytes
   claim adds_lines(old out, out, :start, @listing_stage(), input[..result])
 
+  if @salvage is :as_dialect(chosen) and not input.starts_with(chosen.signature) {
+    @list_lost_signature(chosen, edit out)
+    return 0
+  }
+
   dialect = Dialect.of_signature(input) else {
     @list_unknown_dialect(edit out)
     return 0
@@ -137,6 +142,16 @@ fn ToListing.list_signature(edit self, input: [u8], edit out: List<u8>) -> Size 
   out.extend(".dialect {dialect.name}\n")
   @stage = :lines(dialect)
   signature_size
+}
+
+fn ToListing.list_lost_signature(edit self, dialect: Dialect, edit out: List<u8>) {
+  claim adds_lines(old out, out, :start, :lines(dialect), []) and @stage == :lines(dialect)
+
+  out.extend(".dialect {dialect.name} no-signature\n")
+  prove adds_lines(old out, out, :start, :lines(dialect), [])
+  write_note("the file doesn't start with {dialect.name}'s signature", edit out)
+  @stage = :lines(dialect)
+  @damage = :unnoted
 }
 
 fn ToListing.list_unknown_dialect(edit self, edit out: List<u8>) {
@@ -231,15 +246,19 @@ fn ToListing.list_damage(
     out == old out
   }
 
-  was_in_damage = @is_in_damage
-  @is_in_damage = if was_in_damage {
-    not ends_damage(input)
-  } else {
+  is_damaged = if @damage == :absent {
     starts_damage(input, @last_number)
+  } else {
+    not ends_damage(input)
   }
 
-  if not @is_in_damage { return none }
-  if not was_in_damage { write_note("damage starts at offset {offset}", edit out) }
+  if not is_damaged {
+    @damage = :absent
+    return none
+  }
+
+  if @damage != :noted { write_note("damage starts at offset {offset}", edit out) }
+  @damage = :noted
 
   var size: Size = 1
   while size < min(bytes_per_row, input.size) and not ends_damage(input[size..]) { size += 1 }

@@ -141,3 +141,28 @@ test "digits that a file stops in don't excuse the rest of their line" {
   expect second_notes(each(Dialect.all), each("TO 12", "TO 1.5"), 1)
     .has("typing it in would store different bytes")
 }
+
+fn listing_as(dialect: Dialect, file: [u8]) -> Text {
+  convert_in_pieces(ToListing(:as_dialect(dialect)), file).utf8_lossy()
+}
+
+const no_heron =
+  ".dialect heron no-signature\n; note: the file doesn't start with heron's signature\n"
+
+test "a chosen dialect changes nothing more if the file has its signature" {
+  expect listing_as(:wren, program) == listing(program)
+}
+
+test "another dialect's signature is damage" {
+  expect listing_as(:heron, [0xB1, 0x2D, 'W', 0, 10, 1, 0x80, 0xFF, 0xFF])
+    == no_heron
+      + "; note: damage starts at offset 0\n"
+      + ".damaged B1 2D 57".pad_end(58)
+      + "; |.-W|\n10 PRINT\n.end\n"
+}
+
+test "damage with no bytes gets no note" {
+  expect listing_as(:heron, [0, 10, 1, 0x80, 0xFF, 0xFF]) == no_heron + "10 PRINT\n.end\n"
+  expect listing_as(:heron, [0xFF, 0xFF]) == no_heron + ".end\n"
+  expect listing_as(:heron, []) == no_heron + ".cut\n; note: the file stops before its end marker\n"
+}
