@@ -19,6 +19,9 @@ INPUTS = [
     ("the widest lines", "list", b"\xb1-W", b"\0\1\xff" + b"\x8b" * 255, b"\xff\xff"),
     ("notes on each line", "list", b"\xb1-M", b"\0\1\5\x08\x07\xfe\x22\xc0", b"\xff\xff"),
     ("no dialect", "list", b"?", b"\0", b""),
+    ("one stretch of damage", "list --salvage", b"\xb1-W", b"\0", b""),
+    ("a lost signature", "list --dialect wren", b"?", b"\0", b""),
+    ("many stretches", "list --salvage", b"\xb1-W", b"".join(bytes([0, n, 0]) for n in [*range(9), 1]), b""),
     ("lines", "tokenize", b".dialect heron\n", b"10 PRINT 300\n", b".end\n"),
     ("raw bytes", "tokenize", b".dialect none\n", b".bytes 00 01 02 03\n", b""),
     ("one comment", "tokenize", b".dialect none\n;", b"x", b"\n"),
@@ -39,7 +42,7 @@ def peaks_kb(command, contents):
         source, target = os.path.join(folder, "in"), os.path.join(folder, "out")
         with open(source, "wb") as file:
             file.write(contents)
-        return peak_kb([command], contents), peak_kb([command, source, "-o", target])
+        return peak_kb(command.split(), contents), peak_kb([*command.split(), source, "-o", target])
 
 
 for label, command, head, piece, tail in INPUTS:

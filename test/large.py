@@ -41,7 +41,7 @@ def write(name, contents):
 def run(label, command, source, target):
     start = time.monotonic()
     with open(target, "wb") as out:
-        subprocess.run([os.environ["PROGRAM"], command, source], stdout=out, check=True)
+        subprocess.run([os.environ["PROGRAM"], *command.split(), source], stdout=out, check=True)
     seconds = time.monotonic() - start
     print(f"{label}: {command} read {os.path.getsize(source) / MEGABYTE:.0f} MB in {seconds:.2f} s")
 
@@ -50,9 +50,9 @@ def expect_same(first, second):
     assert filecmp.cmp(first, second, shallow=False), f"{first} and {second} differ"
 
 
-def expect_round_trip(label, contents):
+def expect_round_trip(label, contents, command="list"):
     write(f"{label}.prg", contents)
-    run(label, "list", f"{label}.prg", "listing")
+    run(label, command, f"{label}.prg", "listing")
     run(label, "tokenize", "listing", f"{label}.back")
     expect_same(f"{label}.prg", f"{label}.back")
 
@@ -72,9 +72,22 @@ for dialect in STATEMENTS:
     run(dialect, "list", f"{dialect}.prg", f"{dialect}.back")
     expect_same(f"{dialect}.lst", f"{dialect}.back")
 
+    # Each time the numbers start again, a run does too, so salvage finds no damage.
+    run(dialect, "list --salvage", f"{dialect}.prg", f"{dialect}.back")
+    expect_same(f"{dialect}.lst", f"{dialect}.back")
+
     expect_round_trip(f"{dialect}-noise", b"\xb1-" + dialect[0].upper().encode() + noise_lines())
 
 expect_round_trip("no-dialect", b"?" + rng.randbytes(16 * MEGABYTE))
+
+expect_round_trip("worn-noise", rng.randbytes(16 * MEGABYTE), "list --dialect heron")
+
+# One long stretch of damage, in which every third byte starts up to seven rising lines.
+near_runs = b"".join(bytes([0, number, 0]) for number in range(7)) * (MEGABYTE // 21 * 16)
+expect_round_trip("near-runs", b"\xb1-W" + near_runs + b"\0\0\0" * 9 + b"\xff\xff", "list --salvage")
+with open("listing", "rb") as listing:
+    notes = [line for line in listing if line.startswith(b"; note: damage")]
+assert notes == [b"; note: damage starts at offset 24\n"], notes
 
 write("comment.lst", b".dialect none\n;" + b"x" * 64 * MEGABYTE + b"\n.bytes 2A\n")
 write("star", b"*")
