@@ -184,9 +184,15 @@ fn full_lines(first: Int, count: Int) -> List<u8> {
 test "damage looks as far ahead from each byte of a row" {
   decoy = concat([[0, 1, 255], List.filled(254, u8(0xFF))])
   var hidden = full_lines(2, 9)
-  hidden[1..7].copy_from([2, 255, 1, 0, 0xFF, 0xFF])  // These are the short run's second line too.
+
+  // These are the short run's second line too.
+  hidden[1..7].copy_from([2, 255, 1, 'X', 0xFF, 0xFF])
   file = concat(["?".repeat(each(0..=32)), decoy, hidden])
-  expect is_run(file, file.size - hidden.size - decoy.size)
+  start = file.size - hidden.size - decoy.size
+  for at in 0..=decoy.size {
+    expect is_run(file, start + at) == (at == 0 or at == decoy.size)
+  }
+
   expect_salvaged(:wren, file, List.filled(file.size, 1))
 }
 
