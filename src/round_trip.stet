@@ -6,7 +6,7 @@ import ./from_listing { FromListing }
 import ./layout { max_body_size }
 import ./lister { Lister }
 import ./modes { Tables }
-import ./to_listing { ToListing }
+import ./to_listing { Salvage, ToListing }
 import ./tokenizer { BodyBuffer, tokenize }
 
 // It makes no difference what earlier lines left in the lister or the buffer.
@@ -28,26 +28,29 @@ pub fn line_comes_back(
 }
 
 // The file and then its listing arrive in pieces of any sizes, as they might from a pipe.
-pub fn file_comes_back(file: [u8], file_pieces: [Size], listing_pieces: [Size]) -> Bool {
+pub fn file_comes_back(
+  file: [u8],
+  salvage: Salvage,
+  file_pieces: [Size],
+  listing_pieces: [Size],
+) -> Bool {
   claim result
   claim terminates
   claim never panics
 
-  listing = listed(file, file_pieces)
+  listing = listed(file, salvage, file_pieces)
   (restored(listing, listing_pieces) catch _ { return false }) == file
 }
 
 // This and `restored` make the calls that `streaming.convert` does. The last piece is all the rest.
-fn listed(file: [u8], pieces: [Size]) -> List<u8> {
+fn listed(file: [u8], salvage: Salvage, pieces: [Size]) -> List<u8> {
   claim stands_for(result, :start, :raw_bytes, file)
 
-  var converter = ToListing(), listing = List<u8>(), used = 0, arrived = 0
+  var converter = ToListing(salvage), listing = List<u8>(), used = 0, arrived = 0
   for turn in 0..pieces.size + 1 {
     invariant 0 <= used <= arrived <= file.size
     invariant adds_lines([], listing, :start, converter.listing_stage(), file[..used])
-    invariant if turn > pieces.size and converter.listing_stage() is :lines(_) {
-      layout.is_cut_short(file[used..])
-    }
+    invariant converter.offset == used  // So the offset can't overflow.
 
     arrived = min(arrived + (pieces.get(turn) else file.size), file.size)
     var out = List<u8>()

@@ -58,6 +58,7 @@ pub ToListing is Converter {
     claim 0 <= input.size - result < salvage_window
     claim if @salvage == :off { input.size - result < line_header_size + max_body_size }
     claim if @salvage == :off and @listing_stage() is :lines(_) { is_cut_short(input[result..]) }
+    claim @offset == old @offset + result
 
     // It writes whole lines, which stand for just the bytes that it used.
     spec from = (old self).listing_stage()
@@ -65,7 +66,7 @@ pub ToListing is Converter {
     claim is_ascii_lines(out[old out.size..])
 
     used = @list_input(input, edit out, is_last: false)
-    @offset += used
+    @offset = offset_after(@offset, used)
     used
   }
 
@@ -104,7 +105,7 @@ fn ToListing.list_input(edit self, input: [u8], edit out: List<u8>, is_last: Boo
 
   if @stage is :lines(dialect) {
     spec (before, at) = (out, used)
-    used += @list_lines(dialect, input[used..], @offset + used, edit out, is_last)
+    used += @list_lines(dialect, input[used..], offset_after(@offset, used), edit out, is_last)
     proof next_lines(old out, before, out, from, :lines(dialect), @listing_stage(), input, at, used)
   }
 
@@ -115,6 +116,10 @@ fn ToListing.list_input(edit self, input: [u8], edit out: List<u8>, is_last: Boo
   }
 
   used
+}
+
+fn offset_after(offset: Int, size: Size) -> Int {
+  offset.checked_add(size) else panic("a file has fewer than 2^63 bytes")
 }
 
 fn ToListing.list_signature(edit self, input: [u8], edit out: List<u8>) -> Size {
@@ -147,7 +152,13 @@ fn ToListing.list_signature(edit self, input: [u8], edit out: List<u8>) -> Size 
 fn ToListing.list_lost_signature(edit self, dialect: Dialect, edit out: List<u8>) {
   claim adds_lines(old out, out, :start, :lines(dialect), []) and @stage == :lines(dialect)
 
+  proof {
+    reads_no_signature(dialect)
+    one_line(out, no_signature_line(dialect), :start, :lines(dialect), [])
+  }
+
   out.extend(".dialect {dialect.name} no-signature\n")
+  prove out == old out + no_signature_line(dialect) + ['\n']
   prove adds_lines(old out, out, :start, :lines(dialect), [])
   write_note("the file doesn't start with {dialect.name}'s signature", edit out)
   @stage = :lines(dialect)
@@ -192,7 +203,7 @@ fn ToListing.list_lines(
     spec before = out
     if @salvage != :off {
       if not is_last and input.size - used < salvage_window { break }
-      if @list_damage(dialect, input[used..], offset + used, edit out) is some(size) {
+      if @list_damage(dialect, input[used..], offset_after(offset, used), edit out) is some(size) {
         proof next_lines(old out, before, out, stage, stage, stage, input, used, used + size)
         used += size
         continue

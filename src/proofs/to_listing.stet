@@ -8,6 +8,15 @@ proof fn reads_dialect(name: [u8]) {
   claim read_line(:start, line) == dialect_named(name)
 }
 
+spec fn no_signature_line(dialect: Dialect) -> [u8] {
+  ".dialect ".bytes + dialect.name.bytes + " no-signature".bytes
+}
+
+proof fn reads_no_signature(dialect: Dialect) {
+  spec step = Step { stage: :lines(dialect), bytes: [] }
+  claim read_line(:start, no_signature_line(dialect)) == step by { cases dialect }
+}
+
 proof fn reads_ending(dialect: Dialect) {
   claim read_line(:lines(dialect), ".end") == Step { stage: :raw_bytes, bytes: [0xFF, 0xFF] }
   claim read_line(:lines(dialect), ".cut") == Step { stage: :raw_bytes, bytes: [] }
