@@ -1,5 +1,6 @@
 // Guesses where damage starts and ends, as README.md gives it. Each function takes the file from
 // some place on: either all the rest of it, or at least `lookahead` bytes.
+import ./damage_rules as rules
 import ./layout { end_marker, is_cut_short, line_header_size, max_body_size }
 
 const lines_per_run = 8
@@ -10,6 +11,8 @@ pub const lookahead = max_line_size - 1 + lines_per_run * max_line_size
 
 // Whether damage starts here, where a line should.
 pub fn starts_damage(bytes: [u8], last_number: u16?) -> Bool {
+  claim result == rules.is_damage(bytes, if last_number is some(last) { Int(last) } else { -1 })
+
   number = bytes.be16(0) else return false
   if number == end_marker or starts_run(bytes) { return false }
   if hides_run(bytes) { return true }
@@ -17,11 +20,24 @@ pub fn starts_damage(bytes: [u8], last_number: u16?) -> Bool {
 }
 
 // Whether damage that has reached this place ends before it.
-pub fn ends_damage(bytes: [u8]) -> Bool { starts_run(bytes) and not hides_run(bytes) }
+pub fn ends_damage(bytes: [u8]) -> Bool {
+  claim result == rules.is_end_of_damage(bytes)
+
+  starts_run(bytes) and not hides_run(bytes)
+}
 
 fn starts_run(bytes: [u8]) -> Bool {
+  claim result == rules.is_run(bytes)
+
   var at: Size = 0, last = -1
   for count in 0..lines_per_run {
+    invariant at <= bytes.size
+      and if count == 0 {
+        at == 0 and last == -1
+      } else {
+        rules.is_run(bytes) == rules.completes_run(bytes[at..], last, lines_per_run - count)
+      }
+
     number = bytes.be16(at) else return false
     if number == end_marker { return count > 0 or bytes.size == 2 }
     if number <= last { return false }
@@ -36,13 +52,34 @@ fn starts_run(bytes: [u8]) -> Bool {
 
 // Whether a run starts inside the line that the bytes start with, whole or cut short.
 fn hides_run(bytes: [u8]) -> Bool {
+  claim result == rules.hides(bytes)
+
   // With no length there's no room for a run, and the end marker isn't a line.
   length = bytes.get(2) else return false
   if bytes.be16(0) == end_marker { return false }
 
   for at in 1..min(line_header_size + Int(length), bytes.size) {
+    invariant every earlier in 1..at { not rules.is_run(bytes[earlier..]) }
+
     if starts_run(bytes[at..]) { return true }
   }
 
   false
+}
+
+// What comes after the lookahead can't change a guess, so it doesn't matter whether it has arrived.
+pub proof fn lookahead_is_enough(seen: [u8], more: [u8], last: Int) {
+  require seen.size >= lookahead
+  claim rules.is_damage(seen + more, last) == rules.is_damage(seen, last)
+  claim rules.is_end_of_damage(seen + more) == rules.is_end_of_damage(seen)
+
+  prove every at in 0..max_line_size {
+    rules.is_run((seen + more)[at..]) == rules.is_run(seen[at..])
+  } by {
+    rules.run_ignores_more(seen[at..], more, -1, lines_per_run)
+    prove (seen + more)[at..] == seen[at..] + more
+  }
+
+  prove rules.is_run((seen + more)[0..]) == rules.is_run(seen[0..])
+  prove rules.hides(seen + more) == rules.hides(seen)
 }
