@@ -144,6 +144,7 @@ fn expect_salvaged(dialect: Dialect, file: [u8], sizes: [Int]) {
   expect text == expected_listing(dialect, file)
   expect listing(file, :as_dialect(dialect), sizes) == text
   expect convert_in_pieces(FromListing(), text) == file
+  expect convert_in_pieces(FromListing(), text.replace("\n", "\r\n")) == file
 
   alone = match Dialect.of_signature(file) {
     some(own) => if own == dialect { text } else { expected_listing(own, file) }
