@@ -61,7 +61,8 @@ letter, a digit or a point, and aren't followed by a point or by an escape such 
 | `; …` | Nothing. Notes are comments. A comment can also follow a line that starts with a dot |
 
 A listing has no closing line, so you can strip unwanted bytes by deleting `.bytes` lines. That also
-means that a listing that has lost whole `.bytes` lines gives a shorter file, with no error.
+means that a listing that has lost whole `.bytes` or `.damaged` lines gives a shorter file, with no
+error.
 
 A line ends in LF or CR LF, and the listing's last byte may be a CR. Any other CR is a mistake, even
 in a comment, and `{$0D}` is the way to store one. The first such CR in a line is reported ahead of
@@ -80,13 +81,63 @@ keyword, a number whose value isn't the one shown, bytes that typing the line wo
 that ends inside a keyword or a number, lines out of order, bytes after the end, and a file that's cut
 short or has no signature.
 
+## Salvaging a damaged file
+One dropped byte or wrong length can turn the lines after it into nonsense. `list --salvage` sets the
+damage aside and carries on, and the listing still gives back every byte:
+
+    .dialect wren
+    10 CLS
+    ; note: damage starts at offset 7
+    .damaged 00 14 15 95 20 22 59 4F 55 20 52 45 20 49 4E 20  ; |.... "YOU RE IN |
+    .damaged 41 20 43 41 56 45 22                             ; |A CAVE"|
+    30 INPUT A$
+    40 GOTO 20
+    .end
+
+Each stretch of damage gets one note, which counts the file's first byte as 0. The note on order
+compares a line with the last one listed, even across damage. The exit code is still 0.
+
+A **run** is eight whole lines, one right after another, each numbered above the one before. One to
+seven such lines followed by `FF FF` are also a run, and so is `FF FF` alone as the file's last two
+bytes. `FF FF` is never a line's number. A line, whole or cut short, **hides** a run that starts at
+any of its bytes but the first, header included. Wherever a line should start, the first of these
+that applies is taken:
+1. `FF FF`, or a run's first line, is listed as usual.
+2. If this line hides a run, damage starts here.
+3. If it's whole, and its number isn't above that of the last line listed, damage starts here.
+4. Otherwise it's listed as usual, whole or cut short.
+
+Damage ends where the next run starts, passing over any run whose first line hides another. With no
+such run, it takes the rest of the file, and `.cut` follows.
+
+**This is a guess, and it has limits:**
+- A damaged line can pass for a good one. Nothing shows that a byte of its text or its number is
+  wrong, so long as its length fits and its number rises.
+- Good lines can be set aside, such as fewer than eight between two stretches of damage, or between
+  damage and the place where a file is cut short.
+- `FF FF` where a line should start still ends the program, even if damage put it there. What follows
+  is listed as `.bytes`.
+
+With `--salvage` alone, a file with no known signature is all `.bytes`, as it is without.
+`list --dialect NAME` takes wren, heron or magpie, and implies `--salvage`. If the file doesn't start
+with that dialect's signature, even if it has another's, the listing starts:
+
+    .dialect heron no-signature
+    ; note: the file doesn't start with heron's signature
+
+Damage then starts at offset 0, and ends as above. If that leaves it no bytes, it gets no note.
+
 ## What's proved, and what's only tested
 Proved, for every input:
-- **Any file comes back byte for byte from its listing,** however damaged it is, and whatever pieces
-  the file and the listing arrive in. Neither conversion fails, panics or runs forever on the way.
-  See `file_comes_back` in src/round_trip.stet. That calls the two converters from a loop of its own,
-  so the command's loop in src/streaming.stet, and its reading and writing, are only tested. So is a
-  listing whose line ends were changed to CR LF.
+- **Any file comes back byte for byte from its listing,** however damaged it is, with or without
+  `--salvage` or `--dialect`, and whatever pieces the file and the listing arrive in. Neither
+  conversion fails, panics or runs forever on the way. See `file_comes_back` in src/round_trip.stet.
+  That calls the two converters from a loop of its own, so the command's loop in src/streaming.stet,
+  and its reading and writing, are only tested. So is a listing whose line ends were changed to CR LF.
+- **Salvage's guess at whether damage starts or ends at a place follows the rules above,** as
+  src/damage_rules.stet restates them. Nothing past the next 2321 bytes can change that guess, and
+  the rules find no damage in a sound file: whole lines with rising numbers, and an end marker. That
+  the converter waits for those bytes, asks at the right places and acts on the answer is only tested.
 - **A listing with a stray CR is never accepted,** wherever the CR is and whatever pieces the listing
   arrives in. A CR is stray unless a line feed comes next or it's the last byte. See `restored` in
   the same file. Which mistake is reported, and where, is only tested.
@@ -100,20 +151,19 @@ Proved, for every input:
 - **A line's text is tokenized as src/syntax.stet says,** and refused just if that finds a mistake
   in it or it takes more than 255 bytes. That spec uses the program's own mode tables and prefix
   tree, so which keywords there are, and which bytes they have, is only tested.
-- **A whole line is never taken for one that's cut short.** Up to the end marker, the converter
-  lists every line whose bytes have all arrived.
+- **A whole line is never taken for one that's cut short.** Without salvage, the converter lists
+  every line whose bytes have all arrived, up to the end marker. With or without it, no whole line is
+  left over for the `.bytes` after `.cut`.
 - **Nothing piles up from one read to the next.** A converter has a fixed size, at most 4096 bytes of
   input are held over, and the output buffer is empty before each piece of input is converted.
   Converting a line's body allocates nothing. The memory of the whole command is only measured, by
   slow/memory.py, which the gate doesn't run.
 - **No index, shift or sum in this program's own code can fail,** apart from counts that would need
-  2^63 steps to overflow.
+  2^63 steps to overflow. `list` would also stop at a file of 2^63 bytes.
 
 Checked as the program is built, on every entry of each dialect's tables: that each keyword's
 spelling is read as that keyword, that only a marker starts a longer keyword or a number, and that
 quotes open and close strings. The proofs rely on this, and a dialect that fails it stops the build.
-
-Checked as it runs: that the command's loop leaves no whole line unlisted when the input ends.
 
 Only tested:
 - That the formats are the ones on this page, and stay so. src/keywords.tests pins the bytes of every
@@ -124,6 +174,9 @@ Only tested:
   line gets one.
 - That each trick gets its note, even in a line that's cut short. Every byte is tried in code and in
   each kind of text, and the screen in a backspace's note is compared with a plain model.
+- That a listing is the same whatever pieces the file arrives in, that a sound file lists the same
+  with salvage as without, and that damage gets the right notes and rows. src/worn_tapes.tests
+  compares whole listings with a plain model, for generated worn files and for tiny ones.
 - That a misplaced `.end` and other mistakes outside a line's text are refused, what the error
   messages say, and that what an editor adds, such as CR LF, is ignored. The rules for a
   CR are compared with a plain model, in short and long lines and at the cuts between pieces.
