@@ -63,6 +63,7 @@ pub proof fn sound_file_has_no_damage(bytes: [u8], last: Int) {
   claim not has_damage(bytes, last)
 
   if not is_end(bytes) {
+    // Each line is a run's first, so rule 1 lists it before any other is tried.
     sound_lines_complete_run(bytes, -1, 8)
     sound_file_has_no_damage(bytes[size_of(bytes)..], number_of(bytes))
   }
@@ -84,7 +85,6 @@ pub proof fn run_ignores_more(seen: [u8], more: [u8], last: Int, count: Int) {
   claim completes_run(seen + more, last, count) == completes_run(seen, last, count)
 
   if count > 0 and not is_end(seen) {
-    prove (seen + more)[size_of(seen)..] == seen[size_of(seen)..] + more
     run_ignores_more(seen[size_of(seen)..], more, number_of(seen), count - 1)
   }
 }

@@ -76,10 +76,7 @@ pub proof fn lookahead_is_enough(seen: [u8], more: [u8], last: Int) {
   prove every at in 0..max_line_size {
     rules.is_run((seen + more)[at..]) == rules.is_run(seen[at..])
   } by {
+    // From any byte of the first line, there's room for eight full lines.
     rules.run_ignores_more(seen[at..], more, -1, lines_per_run)
-    prove (seen + more)[at..] == seen[at..] + more
   }
-
-  prove rules.is_run((seen + more)[0..]) == rules.is_run(seen[0..])
-  prove rules.hides(seen + more) == rules.hides(seen)
 }

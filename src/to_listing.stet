@@ -159,7 +159,6 @@ fn ToListing.list_lost_signature(edit self, dialect: Dialect, edit out: List<u8>
 
   out.extend(".dialect {dialect.name} no-signature\n")
   prove out == old out + no_signature_line(dialect) + ['\n']
-  prove adds_lines(old out, out, :start, :lines(dialect), [])
   write_note("the file doesn't start with {dialect.name}'s signature", edit out)
   @stage = :lines(dialect)
   @damage = :unnoted
