@@ -1,8 +1,14 @@
 # Notes
 
+## Open question
+- Should `--label` show a name such as `café.prg` as it was typed? The ticket asks for the name as it
+  was given, but rule 4 keeps a listing to printable ASCII, and a line feed or a CR in a name would
+  break rules 1 and 11. The rules win for now: each byte outside printable ASCII is written in hex,
+  as in `caf{$C3}{$A9}.prg`. Showing accents would mean loosening rule 4.
+
 ## Rules that must always hold
 1. Any file, however odd or damaged, comes back byte for byte from its listing, with LF or CR LF
-   line ends, and with or without `--salvage` or `--dialect`.
+   line ends, and with or without `--salvage`, `--dialect` or `--label`.
 2. Wherever plain text would be tokenized differently from the original, the listing has an escape.
    A program that was simply typed in has none, except for a `{` or a space at the end of a line.
 3. A keyword's byte inside a string is never expanded. Nor is one in a remark, in DATA or in an
@@ -18,6 +24,7 @@
 9. Salvage never touches a sound file. One with a signature, whole lines with rising numbers and an
    end marker lists the same with `--salvage` as without, whatever follows the marker.
 10. A listing doesn't depend on the pieces in which the file arrives.
+11. After its first line, a listing made with `--label` is exactly the one made without it.
 
 ## Other rules
 - The file format, the dialects and the listing's syntax are the invented ones in README.md.
@@ -27,6 +34,9 @@
 - Salvage looks about nine full lines ahead, so from a pipe its listing lags that far behind.
 - Under `--dialect`, a file that's too short for a signature doesn't have one. An empty file gets the
   note on its signature and `.cut`, but no note on damage.
+- A label keeps every printable character of a name, even a `{` or a space at its end. So a name that
+  really has `{$0A}` in it gets the same label as one with a line feed there.
+- An input that opens but can't be read at all, such as a folder, gets no label either.
 - `tokenize` stores a `.damaged` row's bytes without asking whether they're damage, and takes any
   spaces or tabs before `no-signature`.
 - A listing needs no closing line, since deleting `.bytes` lines is how unwanted bytes are stripped.
