@@ -5,6 +5,7 @@ import cli
 import io
 import ./dialects { Dialect }
 import ./from_listing { FromListing }
+import ./label { label_line }
 import ./mistakes { BadListing }
 import ./streaming { Converter }
 import ./to_listing { Salvage, ToListing }
@@ -22,6 +23,7 @@ data ListOptions {
   out: cli.File?,     // write to this file, all or nothing, and not to standard output
   salvage: Bool,      // set damage aside, and carry on with the lines that follow it
   dialect: Dialect?,  // salvage the file as this dialect, even if its signature is lost
+  label: Bool,        // begin with a comment that says which file was listed
 }
 
 Command is cli.Cli
@@ -37,13 +39,18 @@ fn would_change_input(input: Path, output: Path) -> Bool {
   from.is_same_file(to) and from.kind is not (:char_device | :socket)
 }
 
-fn convert<C: Converter + Plain>(take converter: C, input: Path?, output: Path?) {
+fn convert<C: Converter + Plain>(
+  take converter: C,
+  input: Path?,
+  output: Path?,
+  heading: [u8] = [],
+) {
   if would_change_input(input else "/dev/stdin", output else "/dev/stdout") {
     fail OutputIsInput {}
   }
 
   var reader = io.reader_or_stdin(input)
-  io.save_or_print(output, write => streaming.convert(edit converter, edit reader, write))
+  io.save_or_print(output, write => streaming.convert(edit converter, edit reader, heading, write))
 }
 
 fn salvage_of(options: ListOptions) -> Salvage {
@@ -51,10 +58,14 @@ fn salvage_of(options: ListOptions) -> Salvage {
   if options.salvage { :on } else { :off }
 }
 
+fn label_of(file: cli.File?) -> List<u8> { label_line(file?.setting().exact_bytes()) }
+
 fn run(command: Command) {
   match command {
-    :list(file, options) =>
-      convert(ToListing(salvage_of(options)), file?.path(), options.out?.path())
+    :list(file, options) => {
+      heading = if options.label { label_of(file?.file()) } else { List<u8>() }
+      convert(ToListing(salvage_of(options)), file?.path(), options.out?.path(), heading)
+    }
     :tokenize(file, options) => convert(FromListing(), file?.path(), options.out?.path())
   }
 }

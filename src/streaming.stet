@@ -18,14 +18,20 @@ pub trait Converter {
   finish(edit self, rest: [u8], edit out: List<u8>) fails Self.Failure
 }
 
-// A Plain converter has a fixed size, so it can't collect anything as the input goes by.
+// Writes the heading, and then the converted input. A Plain converter has a fixed size, so it can't
+// collect anything as the input goes by.
 pub fn convert<C: Converter + Plain>(
   edit converter: C,
   edit reader: io.Reader,
+  heading: [u8],
   write: fn([u8]) fails io.Error,
 ) {
   // It never waits for more input than one line can need.
   claim before io.Reader.fill(_, wanted) { wanted <= max_held_over + 1 }
+
+  // A folder opens like a file, and only fails when it's read. It mustn't get a heading.
+  _ = reader.fill(1)
+  write(heading)
 
   var out = List<u8>(), left = 0
   while reader.fill(left + 1) > left {
