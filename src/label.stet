@@ -1,12 +1,21 @@
 // The comment that says which file a listing came from.
 import ./lister { hex_digit }
+import ./syntax { is_printable }
 
 // The label's line, with its line feed. Standard input has no name.
 pub fn label_line(name: [u8]?) -> List<u8> {
-  var line = copy "; listed from ".bytes
+  spec source = name else "standard input".bytes
+  claim if is_printable(source) { result == "; listed from ".bytes + source + ['\n'] }
 
-  // A name can hold any bytes, even ones that would end the comment or act on a terminal.
-  for byte in name else "standard input".bytes {
+  // Whatever the name is, the label is one comment, and can't act on a terminal.
+  claim result is [';', .., '\n'] and is_printable(result[..result.size - 1])
+  claim result.size <= 15 + 5 * source.size
+
+  var line = copy "; listed from ".bytes
+  for at, byte in name else "standard input".bytes {
+    invariant line is [';', ..] and is_printable(line) and line.size <= 14 + 5 * at
+    invariant if is_printable(source) { line == "; listed from ".bytes + source[..at] }
+
     if byte is ' '..='~' {
       line.push(byte)
     } else {

@@ -3,6 +3,7 @@
 import ./dialects { Dialect }
 import ./file_syntax { Progress, adds_lines, after_bytes, crs_end_lines, read_lines, stands_for }
 import ./from_listing { FromListing }
+import ./label { label_line }
 import ./layout { max_body_size }
 import ./lister { Lister }
 import ./modes { Tables }
@@ -40,6 +41,25 @@ pub fn file_comes_back(
 
   listing = listed(file, salvage, file_pieces)
   (restored(listing, listing_pieces) catch _ { return false }) == file
+}
+
+// The listing's syntax leaves out comments of over 4096 bytes, which a longer name's label can be.
+pub fn labeled_file_comes_back(
+  name: [u8]?,
+  file: [u8],
+  salvage: Salvage,
+  file_pieces: [Size],
+  listing_pieces: [Size],
+) -> Bool {
+  require (name?.size else 0) <= 800
+  claim result
+  claim terminates
+  claim never panics
+
+  label = label_line(name)
+  listing = listed(file, salvage, file_pieces)
+  proof file_syntax.comment_first(label[..label.size - 1], listing, file)
+  (restored(label + listing, listing_pieces) catch _ { return false }) == file
 }
 
 // This and `restored` make the calls that `streaming.convert` does. The last piece is all the rest.
