@@ -82,6 +82,10 @@ expect_round_trip("no-dialect", b"?" + rng.randbytes(16 * MEGABYTE))
 
 expect_round_trip("worn-noise", rng.randbytes(16 * MEGABYTE), "list --dialect heron")
 
+run("worn-noise", "list --dialect heron --label", "worn-noise.prg", "labeled")
+with open("labeled", "rb") as labeled, open("listing", "rb") as listing:
+    assert labeled.read() == b"; listed from worn-noise.prg\n" + listing.read()
+
 # One long stretch of damage, in which every third byte starts up to seven rising lines.
 near_runs = b"".join(bytes([0, number, 0]) for number in range(7)) * (MEGABYTE // 21 * 16)
 expect_round_trip("near-runs", b"\xb1-W" + near_runs + b"\0\0\0" * 9 + b"\xff\xff", "list --salvage")
