@@ -81,6 +81,18 @@ keyword, a number whose value isn't the one shown, bytes that typing the line wo
 that ends inside a keyword or a number, lines out of order, bytes after the end, and a file that's cut
 short or has no signature.
 
+## Saying which file a listing came from
+`list --label` begins the listing with one more line, a comment. The rest is the same as without it:
+
+    ; listed from tape 14/side B/cave.prg
+    .dialect magpie
+    10 NOTE THE DRAGON'S CAVE
+
+The name is the one on the command line, with its folders, or `standard input` if there's no file or
+it's `-`. A listing is printable ASCII, so any other byte of a name is written in hex: a line feed is
+`{$0A}`, and `café.prg` is `caf{$C3}{$A9}.prg`. The option works with `--salvage`, `--dialect` and
+`-o`. A file that can't be opened gets no label.
+
 ## Salvaging a damaged file
 One dropped byte or wrong length can turn the lines after it into nonsense. `list --salvage` sets the
 damage aside and carries on, and the listing still gives back every byte:
@@ -134,6 +146,9 @@ Proved, for every input:
   conversion fails, panics or runs forever on the way. See `file_comes_back` in src/round_trip.stet.
   That calls the two converters from a loop of its own, so the command's loop in src/streaming.stet,
   and its reading and writing, are only tested. So is a listing whose line ends were changed to CR LF.
+- **A label is one printable comment, whatever the name,** and has a name of printable ASCII just as
+  it is. The file still comes back from a labeled listing if the name has at most 800 bytes. See
+  src/label.stet, and `labeled_file_comes_back` in src/round_trip.stet. Longer names are only tested.
 - **Salvage's guess at whether damage starts or ends at a place follows the rules above,** as
   src/damage_rules.stet restates them. Nothing past the next 2321 bytes can change that guess, and
   the rules find no damage in a sound file: whole lines with rising numbers, and an end marker. That
@@ -180,6 +195,8 @@ Only tested:
 - That a misplaced `.end` and other mistakes outside a line's text are refused, what the error
   messages say, and that what an editor adds, such as CR LF, is ignored. The rules for a
   CR are compared with a plain model, in short and long lines and at the cuts between pieces.
+- That `--label` uses the name on the command line, gives the right hex for its other bytes, leaves
+  the rest of the listing as it was, and prints nothing for an input that can't be read at all.
 - The command itself: files that end at any byte and arrive a byte at a time, megabytes of noise,
   output that keeps up with the input, that a failed run leaves its output file alone, and that no
   run writes to its own input.
