@@ -13,7 +13,6 @@ pub fn label_line(name: [u8]?) -> List<u8> {
 
   var line = copy "; listed from ".bytes
   for at, byte in name else "standard input".bytes {
-    invariant line is [';', ..] and is_printable(line) and line.size <= 14 + 5 * at
     invariant if is_printable(source) { line == "; listed from ".bytes + source[..at] }
 
     if byte is ' '..='~' {

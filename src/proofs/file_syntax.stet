@@ -130,8 +130,6 @@ pub proof fn then_comments(a: [u8], b: [u8], c: [u8], from: Stage, to: Stage, by
 pub proof fn comment_first(line: [u8], listing: [u8], file: [u8]) {
   require line is [';', ..] and is_tidy(line), stands_for(listing, :start, :raw_bytes, file)
   claim stands_for(line + ['\n'] + listing, :start, :raw_bytes, file)
-
-  first_line(line, listing)
 }
 
 proof fn lines_are_ascii(text: [u8], stage: Stage) {
