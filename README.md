@@ -140,35 +140,38 @@ with that dialect's signature, even if it has another's, the listing starts:
 Damage then starts at offset 0, and ends as above. If that leaves it no bytes, it gets no note.
 
 ## What's proved, and what's only tested
+The proofs cover the conversions and the label. How the command hands them its options and its input,
+and writes out their results, is only tested.
+
 Proved, for every input:
 - **Any file comes back byte for byte from its listing,** however damaged it is, with or without
   `--salvage` or `--dialect`, and whatever pieces the file and the listing arrive in. Neither
   conversion fails, panics or runs forever on the way. See `file_comes_back` in src/round_trip.stet.
-  That calls the two converters from a loop of its own, so the command's loop in src/streaming.stet,
-  and its reading and writing, are only tested. So is a listing whose line ends were changed to CR LF.
-- **A label is one printable comment, whatever the name,** and has a name of printable ASCII just as
-  it is. The file still comes back from a labeled listing if the name has at most 800 bytes. See
-  src/label.stet, and `labeled_file_comes_back` in src/round_trip.stet. Longer names are only tested.
+  A listing whose line ends were changed to CR LF is only tested.
+- **A label is one printable comment, whatever the name,** and a name in printable ASCII is kept
+  exactly. The file still comes back from a labeled listing if the name has at most 800 bytes. See
+  src/label.stet, and `labeled_file_comes_back` in src/round_trip.stet. That it comes back with a
+  longer name is only tested.
 - **Salvage's guess at whether damage starts or ends at a place follows the rules above,** as
-  src/damage_rules.stet restates them. Nothing past the next 2321 bytes can change that guess, and
-  the rules find no damage in a sound file: whole lines with rising numbers, and an end marker. That
-  the converter waits for those bytes, asks at the right places and acts on the answer is only tested.
+  src/damage_rules.stet restates them. The guess depends only on the next 2321 bytes, and the rules
+  find no damage in a sound file: whole lines with rising numbers, and an end marker. That `list`
+  waits for those bytes, guesses at the right places and acts on the guess is only tested.
 - **A listing with a stray CR is never accepted,** wherever the CR is and whatever pieces the listing
   arrives in. A CR is stray unless a line feed comes next or it's the last byte. See `restored` in
-  the same file. Which mistake is reported, and where, is only tested.
+  src/round_trip.stet. Which mistake is reported, and where, is only tested.
 - **No byte between quotes is expanded.** In a line's text, a byte that has an odd number of quotes
-  before it is written as itself or in hex, and in hex if it's above 127. A `22` that's part of an
-  embedded number doesn't count as a quote, and nor does one after the `FF` that starts a two-byte
-  keyword, though no keyword is `FF 22`. A byte that the mode tables put in a remark or DATA isn't
-  expanded either, but where those start and end is only tested.
+  before it is written as itself or in hex, and in hex if it's above 127. A quote's byte, `22`, doesn't
+  count as a quote inside an embedded number, or after the `FF` that starts a two-byte keyword.
+  Nothing is expanded in a remark or DATA either, but where those start and end is only tested.
 - **A listing has only printable ASCII and line feeds,** and a note can't be read as anything but a
   comment.
-- **A line's text is tokenized as src/syntax.stet says,** and refused just if that finds a mistake
-  in it or it takes more than 255 bytes. That spec uses the program's own mode tables and prefix
-  tree, so which keywords there are, and which bytes they have, is only tested.
-- **A whole line is never taken for one that's cut short.** Without salvage, the converter lists
-  every line whose bytes have all arrived, up to the end marker. With or without it, no whole line is
-  left over for the `.bytes` after `.cut`.
+- **A line's text is tokenized as src/syntax.stet says.** The tokenizer finds a mistake just when the
+  text breaks those rules or takes more than 255 bytes. That such a mistake then stops `tokenize` is
+  only tested. So are the dialects' tables, which the rules share with the program: the keywords,
+  their bytes, and the places where a keyword or a number can start.
+- **A whole line is never taken for one that's cut short,** with or without salvage. Plain `list`
+  also never holds a line back once all its bytes have arrived. That the line is shown as text, and
+  not in a row of hex, is only tested.
 - **Nothing piles up from one read to the next.** A converter has a fixed size, at most 4096 bytes of
   input are held over, and the output buffer is empty before each piece of input is converted.
   Converting a line's body allocates nothing. The memory of the whole command is only measured, by
@@ -192,9 +195,10 @@ Only tested:
 - That a listing is the same whatever pieces the file arrives in, that a sound file lists the same
   with salvage as without, and that damage gets the right notes and rows. src/worn_tapes.tests
   compares whole listings with a plain model, for generated worn files and for tiny ones.
-- That a misplaced `.end` and other mistakes outside a line's text are refused, what the error
-  messages say, and that what an editor adds, such as CR LF, is ignored. The rules for a
-  CR are compared with a plain model, in short and long lines and at the cuts between pieces.
+- That mistakes other than a stray CR, such as a tab in a line's text or a misplaced `.end`, get a
+  listing refused. Also what the error messages say, and that what an editor adds, such as CR LF, is
+  ignored. The rules for a CR are compared with a plain model, in short and long lines and at the
+  cuts between pieces.
 - That `--label` uses the name on the command line, gives the right hex for its other bytes, leaves
   the rest of the listing as it was, and prints nothing for an input that can't be read at all.
 - The command itself: files that end at any byte and arrive a byte at a time, megabytes of noise,
