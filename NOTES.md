@@ -1,11 +1,5 @@
 # Notes
 
-## Open question
-- Should `--label` show a name such as `café.prg` as it was typed? The ticket asks for the name as it
-  was given, but rule 4 keeps a listing to printable ASCII, and a line feed or a CR in a name would
-  break rules 1 and 11. The rules win for now: each byte outside printable ASCII is written in hex,
-  as in `caf{$C3}{$A9}.prg`. Showing accents would mean loosening rule 4.
-
 ## Rules that must always hold
 1. Any file, however odd or damaged, comes back byte for byte from its listing, with LF or CR LF
    line ends, and with or without `--salvage`, `--dialect` or `--label`.
