@@ -87,6 +87,20 @@ test "a carriage return may come before a line feed, or be the last byte" with s
   })
 }
 
+test "a listing that stops inside a row exits with 1, and writes no file" with scenarios {
+  with_tool(() => {
+    outcome = run_command("tokenize -o a.prg", input: ".dialect none\n.bytes 48 45")
+    expect outcome.exit_code == 1 and outcome.stdout == ""
+    expect outcome.stderr.starts_with("relist: line 2, column 13: ")
+    expect outcome.stderr.contains("stops in")
+    expect read_file_bytes("a.prg") is none
+
+    // A last CR ends a row, as it does any other line.
+    text = ".dialect none\r\n.bytes 48 45\r\n.bytes 4C 4C 4F ; |LLO|\r"
+    expect run_command("tokenize", input: text) == CommandResult { stdout: "HELLO" }
+  })
+}
+
 // Runs the command on a pipe that gives it one byte at a time.
 fn trickled(command: Str, input: [u8]) -> List<u8> {
   process = start_command(command)
