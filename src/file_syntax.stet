@@ -143,6 +143,18 @@ pub spec fn crs_end_lines(text: [u8], end: Int) -> Bool {
   }
 }
 
+// Whether a line starts at `at`, and is the text's last, with no line feed to end it.
+pub spec fn starts_last_line(text: [u8], at: Int) -> Bool {
+  0 <= at <= text.size and (at == 0 or text[at - 1] == '\n') and not text[at..].has('\n')
+}
+
+// Whether the text stops inside a `.bytes` row, of which more may have been lost.
+pub spec fn stops_in_row(text: [u8]) -> Bool {
+  text.last() != '\r' and any at in 0..text.size {
+    starts_last_line(text, at) and text[at..].starts_with(".bytes")
+  }
+}
+
 pub spec fn is_tidy(line: [u8]) -> Bool { line.size <= max_line_size and is_printable(line) }
 
 pub spec fn is_ascii_lines(text: [u8]) -> Bool {

@@ -99,6 +99,9 @@ fn restored(listing: [u8], pieces: [Size]) -> List<u8> {
   // Whatever the listing is, it's refused if a CR has more of its line after it.
   claim if succeeds { crs_end_lines(listing, listing.size) }
 
+  // It's also refused if it stops inside a row.
+  claim if file_syntax.stops_in_row(listing) { fails }
+
   var converter = FromListing(), file = List<u8>(), used = 0, arrived = 0
   for turn in 0..pieces.size + 1 {
     invariant 0 <= used <= arrived <= listing.size and crs_end_lines(listing, used)

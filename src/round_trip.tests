@@ -51,6 +51,26 @@ test "a full line of any one byte comes back, even if it's cut short" {
   }
 }
 
+type Tail = List<u8> where it.size <= 40
+
+test "a listing that's cut anywhere is refused, or has only lost whole rows" (
+  dialect: Dialect?,
+  tail: Tail,
+  has_crs: Bool,
+  sizes: List<u8>,
+) {
+  head = if dialect is some(known) { program(known, []) } else { List<u8>() }
+  file = concat([head, "?", tail])
+  whole = convert_in_pieces(ToListing(), file).replace("\n", if has_crs { "\r\n" } else { "\n" })
+  for size in 0..=whole.size {
+    listing = whole[..size]
+    back = convert_in_pieces(FromListing(), listing, sizes) catch _ { continue }
+    rows = listing.split('\n').filter(line => line.starts_with(".bytes"))
+    expect rows.all(row => whole.split('\n').has(row))
+    expect back == file.first_items(head.size + 16 * rows.size)
+  }
+}
+
 const cave: [u8] = embed "../samples/cave.lst"
 
 test "README.md's sample is listed as it shows" {
