@@ -19,6 +19,7 @@
    end marker lists the same with `--salvage` as without, whatever follows the marker.
 10. A listing doesn't depend on the pieces in which the file arrives.
 11. After its first line, a listing made with `--label` is exactly the one made without it.
+12. A listing that stops inside a `.bytes` row is never accepted, whatever pieces it arrives in.
 
 ## Other rules
 - The file format, the dialects and the listing's syntax are the invented ones in README.md.

@@ -64,6 +64,11 @@ A listing has no closing line, so you can strip unwanted bytes by deleting `.byt
 means that a listing that has lost whole `.bytes` or `.damaged` lines gives a shorter file, with no
 error.
 
+A listing that stops inside a `.bytes` row, even in the row's comment, is refused. The row has to end
+in a line feed, or in a CR that's the listing's last byte. The mistake's column is the one after the
+row's last byte, and any other mistake in the row is reported instead. Other last lines need no line
+end.
+
 A line ends in LF or CR LF, and the listing's last byte may be a CR. Any other CR is a mistake, even
 in a comment, and `{$0D}` is the way to store one. The first such CR in a line is reported ahead of
 the line's other mistakes. But a line of over 4096 bytes that isn't a comment is reported as too
@@ -159,6 +164,9 @@ Proved, for every input:
 - **A listing with a stray CR is never accepted,** wherever the CR is and whatever pieces the listing
   arrives in. A CR is stray unless a line feed comes next or it's the last byte. See `restored` in
   src/round_trip.stet. Which mistake is reported, and where, is only tested.
+- **A listing that stops inside a `.bytes` row is never accepted,** whatever pieces it arrives in.
+  That's one whose last line starts with `.bytes`, and ends in neither a line feed nor a CR. See
+  `restored` again. The message and its column are only tested, and so is that a CR will end the row.
 - **No byte between quotes is expanded.** In a line's text, a byte that has an odd number of quotes
   before it is written as itself or in hex, and in hex if it's above 127. A quote's byte, `22`, doesn't
   count as a quote inside an embedded number, or after the `FF` that starts a two-byte keyword.
@@ -195,10 +203,10 @@ Only tested:
 - That a listing is the same whatever pieces the file arrives in, that a sound file lists the same
   with salvage as without, and that damage gets the right notes and rows. src/worn_tapes.tests
   compares whole listings with a plain model, for generated worn files and for tiny ones.
-- That mistakes other than a stray CR, such as a tab in a line's text or a misplaced `.end`, get a
-  listing refused. Also what the error messages say, and that what an editor adds, such as CR LF, is
-  ignored. The rules for a CR are compared with a plain model, in short and long lines and at the
-  cuts between pieces.
+- That mistakes other than a stray CR or an unfinished row, such as a tab in a line's text or a
+  misplaced `.end`, get a listing refused. Also what the error messages say, and that what an editor
+  adds, such as CR LF, is ignored. The rules for a CR are compared with a plain model, in short and
+  long lines and at the cuts between pieces.
 - That `--label` uses the name on the command line, gives the right hex for its other bytes, leaves
   the rest of the listing as it was, and prints nothing for an input that can't be read at all.
 - The command itself: files that end at any byte and arrive a byte at a time, megabytes of noise,

@@ -1,6 +1,7 @@
 // Turns a listing into the program file that it stands for.
 import ./dialects { Dialect }
 import ./file_syntax { Stage, Step, after_bytes, crs_end_lines, max_line_size, read_lines }
+import ./file_syntax { starts_last_line }
 import ./layout { end_marker }
 import ./mistakes { BadListing, Mistake, Problem }
 import ./modes { Tables }
@@ -29,6 +30,16 @@ pub FromListing is Converter {
     // It never passes a CR until it has seen a line feed after it.
     claim if succeeds {
       crs_end_lines(input, result) and input[..result].last() != '\r'
+    }
+
+    // It uses every whole line, and none of an unfinished one that starts with a dot.
+    claim every at in 0..=input.size {
+      if succeeds
+          and starts_last_line(input, at)
+          and (at > 0 or not old @is_in_long_comment)
+          and (at == input.size or input[at] == '.') {
+        result == at and not @is_in_long_comment
+      }
     }
 
     // It gives the bytes that the input's whole lines stand for.
@@ -68,11 +79,20 @@ pub FromListing is Converter {
   fn finish(edit self, rest: [u8], edit out: List<u8>) fails BadListing {
     claim if rest.size == 0 and old @stage == :raw_bytes { succeeds and out == old out }
     claim if succeeds { crs_end_lines(rest, rest.size) }
+    claim if not old @is_in_long_comment and rest.starts_with(".bytes") and rest.last() != '\r' {
+      fails
+    }
 
     @read_line(rest, edit out)
     if @stage != :raw_bytes {
       problem: Problem = if @stage == :start { :no_dialect } else { :no_end }
       fail BadListing { line: @line_number, column: @column(rest.size), problem }
+    }
+
+    // Only its line end shows that a row is whole. Any other line that's cut short either loses no
+    // bytes or leaves the listing without its `.end`.
+    if not @is_in_long_comment and rest.starts_with(".bytes") and not rest.ends_with("\r") {
+      fail BadListing { line: @line_number, column: @column(rest.size), problem: :unfinished_row }
     }
   }
 }

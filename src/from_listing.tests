@@ -96,6 +96,34 @@ test "a .damaged row is a mistake anywhere but among a dialect's lines" {
   expect mistake_in(".dialect wren\n.damaged FF FF\n") == (3, 1, :no_end)
 }
 
+test "a listing that stops in a .bytes row is refused, after the row's last byte" {
+  (head, line) = each((".dialect none\n", 2), (".dialect wren\r\n.end\r\n.bytes 00\r\n", 4))
+  row = each<Text>(
+    ".bytes",
+    ".bytes;",
+    ".bytes\t48 ",
+    ".bytes 48 45 ; |H",
+    ".bytes 48 45 ; |HE|",
+    ".bytes".pad_end(4095),
+  )
+  expect mistake_in(head + row) == (line, row.size + 1, :unfinished_row)
+  expect restored(head + row + "\r") == restored(head + row + "\n")
+}
+
+test "any other mistake in that row is reported instead" {
+  expect mistake_in(".dialect none\n.bytes 48 4") == (2, 1, :bad_hex)
+  expect mistake_in(".dialect none\n.byte") == (2, 1, :unknown_line)
+  expect mistake_in(".dialect none\n.bytes 48\r45") == (2, 10, :stray_cr)
+  expect mistake_in(".dialect none\n" + ".bytes".pad_end(4097)) == (2, 4097, :line_too_long)
+  expect mistake_in("\u{FEFF}.bytes 48") == (1, 1, :no_dialect)
+}
+
+test "other last lines need no line end, even if a piece of one looks like a row" {
+  head = ".dialect none\n.bytes 48\n" + each<Text>(";", ";" + "x".repeat(5000))
+  expect outcome_of(head + ".bytes 45", [head.size]) == :file([0x48])
+  expect restored(".dialect none\n.bytes 48\n  ") == [0x48]
+}
+
 test "a line that's too long is refused before its end arrives" {
   var reader = FromListing(), out = List<u8>()
   expect reader.feed(".dialect wren\n1 " + "A".repeat(4095), edit out) fails BadListing {
@@ -149,9 +177,11 @@ fn outcome_of(listing: [u8], sizes: [Int] = []) -> Outcome {
   })
 }
 
-// README.md's rules for a CR. Where they find no mistake, the listing reads as if it had no CR.
+// README.md's rules for a CR. Where they find no mistake, the listing reads as if it had no CR,
+// except that a last one ends a row.
 fn expected_outcome(listing: [u8]) -> Outcome {
-  without_crs = outcome_of(listing.replace("\r", ""))
+  ends_row = listing.ends_with("\r") and listing.cut_last('\n').1?.starts_with(".bytes") == true
+  without_crs = outcome_of(concat([listing.replace("\r", ""), if ends_row { "\n" } else { "" }]))
   for index, line in listing.split('\n').list() {
     if without_crs is :other(bad) and bad.line <= index { break }
     is_comment = line.starts_with(";") or (index == 0 and line.starts_with("\u{FEFF};"))
@@ -176,7 +206,8 @@ table Setting    | before: Str       | line: Str               | after: Str {
   bad_escape     | ".dialect wren\n" | "10 \{"                 | ".end"
   comment        | ".dialect wren\n" | "; checked"             | "20 END\n.end"
   last_comment   | ".dialect none\n" | ";"                     | ""
-  bytes_line     | ".dialect none\n" | ".bytes 41 ; |A|"       | ".bytes 42"
+  bytes_line     | ".dialect none\n" | ".bytes 41 ; |A|"       | ".bytes 42\n"
+  last_row       | ".dialect none\n" | ".bytes 41 ; |A|"       | ""
   blank_line     | ".dialect none\n" | ""                      | ""
   after_mistake  | ".dialect emu\n"  | ";"                     | ""
 }
@@ -217,6 +248,8 @@ test "every other order of up to four lines is refused" {
       else => false
     }
 
-    expect (mistake_in(lines.join("\n")) is none) == is_in_order
+    listing = lines.join("\n")
+    expect (mistake_in(listing + "\n") is none) == is_in_order
+    expect (mistake_in(listing) is none) == (is_in_order and not listing.ends_with(".bytes 00"))
   }
 }

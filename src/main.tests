@@ -121,13 +121,18 @@ test "a file that ends anywhere comes back through the command" with scenarios {
     text = trickled("list", file)
     expect run_command("list", input: file).stdout.bytes == text
     expect trickled("tokenize", text) == file
-    expect trickled("tokenize", text[..text.size - 1]) == file
+
+    // Only a row needs its line end, and a CR will do for that.
+    unended = text[..text.size - 1]
+    is_row = unended.split('\n').last()?.starts_with(".bytes") == true
+    expect trickled("tokenize", concat([unended, if is_row { "\r" } else { "" }])) == file
+    expect run_command("tokenize -o out", input: unended).exit_code == Int(is_row)
   })
 }
 
 test "the most that can be held over is still converted when the input ends" with scenarios {
   file = concat([program[..3], [0, 10, 255], "X".repeat(254)])
-  last_line = ".bytes " + " 2A".repeat(1363)
+  last_line = ".bytes" + " 2A".repeat(1363) + "\r"
   with_tool(() => {
     expect run_command("list -o out.lst", input: file) == CommandResult {}
     expect run_command("tokenize out.lst -o out") == CommandResult {}

@@ -18,6 +18,7 @@ pub table Problem       | message: LogLine {
   bytes_before_end      | ".bytes has to come after .end or .cut"
   line_after_end        | "the program has ended, so only .bytes can come here"
   bad_hex               | "each byte has to be two hex digits"
+  unfinished_row        | "the listing stops in this .bytes row, so part of it may be lost. A whole row ends in a line feed"
   no_end                | "the listing stops before its .end"
 }
 
