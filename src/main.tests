@@ -161,6 +161,23 @@ test "wrong arguments exit with 2" with scenarios {
   })
 }
 
+test "a run doesn't remove its input, if an interrupted run left it" with scenarios {
+  hidden = ".a.lst.3a442cb53079e519.saving~"
+  stdout = """
+    .dialect none
+    ; note: the file doesn't start with any dialect's signature
+    .bytes 48 45 4C 4C 4F                                   ; |HELLO|
+
+    """
+  with_tool(() => {
+    write_file(hidden, "HELLO")
+    outcome = run_command("{each("list", "tokenize")} {hidden} -o a.lst")
+    expect read_file(hidden) == "HELLO" and read_file("a.lst") is none
+    expect outcome.exit_code == 2 and outcome.stdout == ""
+    expect run_command("list {hidden}") == CommandResult { stdout }
+  })
+}
+
 test "whatever fails, the output is the old file or the new one" with scenarios {
   with_tool(() => {
     write_file("out", "old")
