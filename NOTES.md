@@ -12,7 +12,7 @@
 5. Memory doesn't grow with the input, even with one long comment or one long stretch of damage, and
    no input crashes the command.
 6. A mistake in a listing is reported and never guessed at, a run that fails leaves the file that
-   `-o` names as it was, and no run changes its input.
+   `-o` names as it was, and no run changes or removes its input, even one that fails.
 7. A keyword's bytes never change, or old files and old listings would be converted differently.
 8. A CR never makes part of a listing vanish without an error.
 9. Salvage never touches a sound file. One with a signature, whole lines with rising numbers and an
@@ -58,5 +58,7 @@
   a name, the note only says that typing the line would store different bytes.
 - A last line that's cut short is shown in a comment, with its escapes and its notes. That it stops
   partway through a keyword or a number isn't noted as a trick.
-- A run with `-o` that's ended by a signal, such as Ctrl-C, leaves the old file whole, and may leave
-  a hidden temporary file beside it.
+- A run with `-o` that's ended by a signal, such as Ctrl-C, leaves the old file whole.
+- A hidden temporary file is known by the name that the input leads to, in any folder, so a run with
+  `-o` also refuses those of other Stet programs, such as `.partial-tree-of-site`. A hard link to one
+  is an ordinary input, and only the hidden name can go.

@@ -29,6 +29,11 @@ is written completely or not at all. The exit code is 1 for a mistake in a listi
 with its line and column, and 2 for wrong arguments, a file that can't be read or written, or an
 output that's the same file as the input.
 
+A run with `-o` that's interrupted may leave a hidden file beside its output, such as
+`.a.lst.3a442cb53079e519.saving~`, which the next one removes. So no run with `-o` takes such a file
+as its input, whether it's named, linked to or redirected: it exits with 2, and changes no file. To
+convert one, rename it or leave out `-o`.
+
 On a 2 GB input, each command used about 1 MB of memory and read about 100 MB a second. The most
 memory seen was 4.5 MB, for a file with several notes on every line.
 
@@ -211,4 +216,4 @@ Only tested:
   the rest of the listing as it was, and prints nothing for an input that can't be read at all.
 - The command itself: files that end at any byte and arrive a byte at a time, megabytes of noise,
   output that keeps up with the input, that a failed run leaves its output file alone, and that no
-  run writes to its own input.
+  run changes or removes its own input.

@@ -2,6 +2,7 @@
 must only panic explicitly
 
 import cli
+import file_trees
 import io
 import ./dialects { Dialect }
 import ./from_listing { FromListing }
@@ -31,6 +32,7 @@ ListOptions is cli.Cli { out as "-o --out FILE", dialect as "--dialect NAME" }
 Options is cli.Cli { out as "-o --out FILE" }
 
 type OutputIsInput {}
+type InputIsLeftover {}
 
 // What's written to a terminal or a socket doesn't come back as input, so one of those can be both.
 fn would_change_input(input: Path, output: Path) -> Bool {
@@ -39,15 +41,22 @@ fn would_change_input(input: Path, output: Path) -> Bool {
   from.is_same_file(to) and from.kind is not (:char_device | :socket)
 }
 
+// Whether the input leads to a hidden file that an interrupted save left, which the next save may
+// remove. A pipe or a deleted file has no path.
+fn is_leftover(input: Path) -> Bool {
+  path = io.real_path(input) catch io.Error { reason: :missing, .. } { return false }
+  file_trees.is_unfinished(path.cut_last('/').1 else path)
+}
+
 fn convert<C: Converter + Plain>(
   take converter: C,
   input: Path?,
   output: Path?,
   heading: [u8] = [],
 ) {
-  if would_change_input(input else "/dev/stdin", output else "/dev/stdout") {
-    fail OutputIsInput {}
-  }
+  source = input else "/dev/stdin"
+  if would_change_input(source, output else "/dev/stdout") { fail OutputIsInput {} }
+  if output is not none and is_leftover(source) { fail InputIsLeftover {} }
 
   var reader = io.reader_or_stdin(input)
   io.save_or_print(output, write => streaming.convert(edit converter, edit reader, heading, write))
@@ -77,6 +86,8 @@ fn main() -> u8 {
       BadListing(bad) =>
         io.report(1, "relist: line {bad.line}, column {bad.column}: {bad.problem.message}")
       OutputIsInput(_) => io.report(2, "relist: the output would replace the input")
+      InputIsLeftover(_) =>
+        io.report(2, "relist: the input is a temporary file that -o could remove. Rename it first")
       io.Error(error) => io.report(2, "relist: {error}")
     }
   }
