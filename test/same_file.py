@@ -45,6 +45,20 @@ for (command, contents, converted), source, target in itertools.product(CONVERSI
     line, ending = run(command, contents, source.format("in"), target.format("out"))
     assert ending == (0, b"") and read("out") == converted, line
 
+# A failure's message is output too. Only the message is lost, and the exit code stays.
+RUNS = [
+    ("list", FILE, "-o out", 0),
+    ("tokenize", b"?", "", 1),
+    ("list", FILE, "-o lost/out", 2),
+    ("list", FILE, "> /dev/full", 2),
+    ("list", FILE, ">> in", 2),
+    ("tokenize", LISTING, "-o /dev/stderr", 2),
+]
+for (command, contents, target, code), source in itertools.product(RUNS, INPUTS):
+    for errors, name in itertools.product(["2>> {}", "2<> {}"], NAMES):
+        line, ending = run(command, contents, source.format("in"), f"{target} {errors.format(name)}")
+        assert ending == (code, b""), line
+
 # What's written to a socket or a terminal doesn't come back as input, so one can be both.
 ours, theirs = socket.socketpair()
 ours.sendall(FILE)
