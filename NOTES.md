@@ -51,6 +51,8 @@
 - An escaped byte changes the mode as the byte itself does, so `{$22}` opens a string where `"` would.
 - A run is refused, with exit code 2, if its output is the same file as its input, whether they're
   named or redirected. It can't tell where a pipe's bytes come from.
+- If standard error is the input's file, a run that fails gives its exit code and no message. A
+  command line that can't be understood has no input, so its message is always printed.
 - In a backspace's note, each backspace rubs out one character, even of the line's number, and a
   byte that isn't a character is shown as `?`.
 - In magpie, the number that's shown is the digits and points right before an embedded number, so

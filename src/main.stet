@@ -79,16 +79,27 @@ fn run(command: Command) {
   }
 }
 
+// Returns the exit code, and prints the message unless that would put it in the input.
+fn report(command: Command, code: u8, message: LogLine) -> u8 {
+  input = match command {
+    :list(file, _) | :tokenize(file, _) => file?.path() else "/dev/stdin"
+  }
+
+  // An input that can't be looked at is itself a failure to report.
+  is_silent = would_change_input(input, "/dev/stderr") catch _ { false }
+  if is_silent { code } else { io.report(code, "relist: {message}") }
+}
+
 fn main() -> u8 {
   command = cli.read<Command>("relist") catch e { return cli.report(e) }
   run(command) catch e {
     return match e {
       BadListing(bad) =>
-        io.report(1, "relist: line {bad.line}, column {bad.column}: {bad.problem.message}")
-      OutputIsInput(_) => io.report(2, "relist: the output would replace the input")
+        report(command, 1, "line {bad.line}, column {bad.column}: {bad.problem.message}")
+      OutputIsInput(_) => report(command, 2, "the output would replace the input")
       InputIsLeftover(_) =>
-        io.report(2, "relist: the input is a temporary file that -o could remove. Rename it first")
-      io.Error(error) => io.report(2, "relist: {error}")
+        report(command, 2, "the input is a temporary file that -o could remove. Rename it first")
+      io.Error(error) => report(command, 2, "{error}")
     }
   }
 
