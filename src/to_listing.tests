@@ -142,6 +142,30 @@ test "digits that a file stops in don't excuse the rest of their line" {
     .has("typing it in would store different bytes")
 }
 
+// What follows `.cut`, for a file that stops in line 10, with only these of its six bytes.
+fn cut_line(dialect: Dialect, body: [u8]) -> List<Text> {
+  file = concat([dialect.signature, [0, 10, 6], body])
+  listing(file).lines()[2..].map(line => copy line)
+}
+
+test "a line that stops in a number that nobody could have typed gets a note" {
+  (dialect, body, text) = each<(Dialect, List<u8>, Str)>(
+    (:heron, [0x80, ' ', '1', '2', 0xFF], `PRINT {1}2{$FF}`),
+    (:heron, [0x80, ' ', 0x0F, 1, '1'], `PRINT 1{1}`),
+    (:heron, [0x80, ' ', 'A', 0x0E], `PRINT A{$0E}`),
+    (:magpie, [0xC1, ' ', '3', 0x0E, 0x63], `SAY {3}{$0E}{$63}`),
+  )
+  lines = cut_line(dialect, body)
+  expect lines[0] == "; note: the file stops in this line: 10 {text}"
+  expect lines[1] == "; note on line 10: typing it in would store different bytes"
+  expect lines.size == 3 and lines[2].starts_with(".bytes 00 0A 06 ")
+}
+
+test "there's no note if the lost bytes could have made the number ordinary" {
+  expect cut_line(:heron, [0x80, ' ', '1', '2']).size == 2
+  expect cut_line(:magpie, [0xC1, ' ', '3', 0x0E, 3]).size == 2
+}
+
 fn listing_as(dialect: Dialect, file: [u8]) -> Text {
   convert_in_pieces(ToListing(:as_dialect(dialect)), file).utf8_lossy()
 }
