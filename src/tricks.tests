@@ -2,10 +2,10 @@ import ./dialects { Dialect }
 import ./keywords { keyword_lists, token_bytes }
 import ./model { Parts }
 
-fn notes(dialect: Dialect, body: [u8]) -> List<Text> {
+fn notes(dialect: Dialect, body: [u8], is_cut: Bool = false) -> List<Text> {
   var lister = Lister(), out = List<u8>()
   lister.list(Tables.of(dialect), body)
-  write_notes(Tables.of(dialect), lister, 10, body, edit out, is_cut: false)
+  write_notes(Tables.of(dialect), lister, 10, body, edit out, is_cut)
   out.utf8_lossy().lines().map(line => copy line.trim_prefix("; note on line 10: "))
 }
 
@@ -43,10 +43,9 @@ fn on_screen(dialect: Dialect, is_in_code: Bool, bytes: [u8]) -> (Text, Int) {
   (if bytes[0] is ' '..='~' { "{Char(bytes[0])}" } else { "?" }, 1)
 }
 
-// The line starts with a backspace, so that it has a note.
-fn expect_screen(dialect: Dialect, rest: [u8]) {
-  body = concat([[8], rest])
-  var screen = "10", at = 1
+// What the screen shows for a line's body, after the text that's already there.
+fn screen_after(take screen: Text, dialect: Dialect, body: [u8]) -> Text {
+  var at = 0
   while at < body.size {
     is_in_code = model.place_after(dialect, body[..at]) is :code | :name
     (text, size) = on_screen(dialect, is_in_code, body[at..])
@@ -54,6 +53,13 @@ fn expect_screen(dialect: Dialect, rest: [u8]) {
     at += size
   }
 
+  screen
+}
+
+// The line starts with a backspace, so that it has a note.
+fn expect_screen(dialect: Dialect, rest: [u8]) {
+  body = concat([[8], rest])
+  screen = screen_after("10 ", dialect, body)
   expect notes(dialect, body).first_where(note => note.starts_with("backspaces")) == shows(screen)
 }
 
@@ -212,5 +218,32 @@ test "a backspace is noted unless it's part of a number or a keyword" (
   head = model.body_of(dialect, parts)
   if model.place_after(dialect, head) != :other {
     expect notes(dialect, head + [8]).any(note => note.starts_with("backspaces hide text"))
+  }
+}
+
+// Whether typing in what these bytes show, and perhaps some more, stores a line that starts with
+// them. The endings give a point, each kind of embedded number and a two-byte keyword.
+fn starts_typed_line(dialect: Dialect, body: [u8]) -> Bool {
+  shown = screen_after("", dialect, body)
+  endings: List<Text> = ["", ".", "7", "{256 + Int(body[body.size - 1])}", "ABS"]
+  endings.any(ending => model.tokenize(dialect, shown + ending).starts_with(body))
+}
+
+test "a line that's cut short has no note just if it could have been typed" {
+  dialect = each(Dialect.all)
+  typed = ["1", "257", "AND", "ABS"].map(text => model.tokenize(dialect, text))
+  pieces =
+    typed + ["0", "1", "65535", ".", "A", " ", `"`].map(text => concat([text])) + [[0x0E, 1, 1]]
+
+  // Every line of up to three pieces is cut at each byte of its last.
+  first = each(pieces + [[]])
+  for second in pieces + [[]] {
+    for last in pieces {
+      for size in 1..=last.size {
+        body = concat([first, second, last[..size]])
+        expect (body, notes(dialect, body, is_cut: true).is_empty())
+          == (body, starts_typed_line(dialect, body))
+      }
+    }
   }
 }
