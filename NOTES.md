@@ -60,6 +60,9 @@
   a name, the note only says that typing the line would store different bytes.
 - A last line that's cut short is shown in a comment, with its escapes and its notes. That it stops
   partway through a keyword or a number isn't noted as a trick.
+- Such a line gets the note on typing if no lost bytes, however many, could have made its last digits
+  or its unfinished number what typing stores. Its length byte isn't asked how many were lost. Digits
+  right after an embedded number always get the note, even if that number is noted as false.
 - A run with `-o` that's ended by a signal, such as Ctrl-C, leaves the old file whole.
 - A hidden temporary file is known by the name that the input leads to, in any folder, so a run with
   `-o` also refuses those of other Stet programs, such as `.partial-tree-of-site`. A hard link to one

@@ -91,6 +91,10 @@ keyword, a number whose value isn't the one shown, bytes that typing the line wo
 that ends inside a keyword or a number, lines out of order, bytes after the end, and a file that's cut
 short or has no signature.
 
+A line that's cut short gets its notes too. Its last digits, or its unfinished number, are only noted
+if no lost bytes could have made them what typing stores. So heron's `31 32` gets no note, since a
+point may have come next, but `31 32 FF` does.
+
 ## Saying which file a listing came from
 `list --label` begins the listing with one more line, a comment. The rest is the same as without it:
 
@@ -204,7 +208,8 @@ Only tested:
   signature is recognized, and ordinary typed text gets no escapes. Also that a space at the end of a
   line gets one.
 - That each trick gets its note, even in a line that's cut short. Every byte is tried in code and in
-  each kind of text, and the screen in a backspace's note is compared with a plain model.
+  each kind of text, and the screen in a backspace's note is compared with a plain model. So is whether
+  a line that's cut short could have been typed.
 - That a listing is the same whatever pieces the file arrives in, that a sound file lists the same
   with salvage as without, and that damage gets the right notes and rows. src/worn_tapes.tests
   compares whole listings with a plain model, for generated worn files and for tiny ones.

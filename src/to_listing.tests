@@ -106,6 +106,8 @@ test "a line's text and notes don't depend on the line before" (
   }
 }
 
+const untypable = "typing it in would store different bytes"
+
 // The notes on the second of two lines numbered 10, which lacks its last `missing` bytes.
 fn second_notes(dialect: Dialect, body: [u8], missing: Int) -> List<Text> {
   file = concat([dialect.signature, [0, 10, 0, 0, 10, u8(body.size + missing)], body])
@@ -121,12 +123,21 @@ test "a line has the same notes if the file stops in it" (dialect: Dialect, part
   closed = body + ":::".bytes
   expect second_notes(dialect, closed, 1) == second_notes(dialect, closed, 0)
 
-  // Otherwise, only the two notes that depend on how it goes on can be missing.
+  // Otherwise, only the two notes that depend on how it goes on can differ.
   if body.is_empty() { return }
   (cut, whole) = (second_notes(dialect, body, 1), second_notes(dialect, body, 0))
-  expect cut == whole.filter(note => {
-    not note.starts_with("it ends partway") and (cut.has(note) or not note.starts_with("typing"))
-  })
+  var expected = whole.filter(note => not note.starts_with("it ends partway") and note != untypable)
+  if cut.has(untypable) {
+    expected.insert(expected.size - 1, untypable)
+
+    // A whole line can have another note in its place, on a number that's unfinished or false.
+    stops_in_number = whole.any(note => note.starts_with("it ends partway"))
+    expect whole.has(untypable)
+      or stops_in_number
+      or whole.any(note => note.starts_with("a number"))
+  }
+
+  expect cut == expected
 }
 
 test "being cut short isn't taken for a trick" (dialect: Dialect, parts: Parts) {
@@ -138,8 +149,7 @@ test "being cut short isn't taken for a trick" (dialect: Dialect, parts: Parts) 
 }
 
 test "digits that a file stops in don't excuse the rest of their line" {
-  expect second_notes(each(Dialect.all), each("TO 12", "TO 1.5"), 1)
-    .has("typing it in would store different bytes")
+  expect second_notes(each(Dialect.all), each("TO 12", "TO 1.5"), 1).has(untypable)
 }
 
 // What follows `.cut`, for a file that stops in line 10, with only these of its six bytes.
@@ -157,7 +167,7 @@ test "a line that stops in a number that nobody could have typed gets a note" {
   )
   lines = cut_line(dialect, body)
   expect lines[0] == "; note: the file stops in this line: 10 {text}"
-  expect lines[1] == "; note on line 10: typing it in would store different bytes"
+  expect lines[1] == "; note on line 10: {untypable}"
   expect lines.size == 3 and lines[2].starts_with(".bytes 00 0A 06 ")
 }
 

@@ -65,7 +65,8 @@ pub fn write_notes(
   // Digits that the file stops in are escaped, though what's lost may have made them ordinary.
   end = body.size - lister.final_mode.depth()
   is_escaped_by_cut = is_cut and ends_with_digits_to_embed(tables, body[..end], modes[..end])
-  if lister.untypable_pieces > false_numbers + Int(is_escaped_by_cut) {
+  if lister.untypable_pieces > false_numbers + Int(is_escaped_by_cut)
+      or (is_cut and not could_end_as_typed(tables, body, modes, lister.final_mode)) {
     write_note(number, "typing it in would store different bytes", edit out)
   }
 }
@@ -101,6 +102,30 @@ fn ends_with_digits_to_embed(tables: Tables, bytes: [u8], modes: [Mode]) -> Bool
 
   numeral = shown_numeral(bytes, modes) else return false
   tables.numbers != :digits and leading_number(numeral) is not none
+}
+
+// Whether any lost bytes could have made a line's last digits, or its unfinished number, what
+// typing stores.
+fn could_end_as_typed(tables: Tables, body: [u8], modes: [Mode], final_mode: Mode) -> Bool {
+  proved require modes.size == body.size and final_mode.depth() <= body.size
+
+  end = body.size - final_mode.depth()
+  numeral = shown_numeral(body[..end], modes[..end]) else []
+  is_in_number = final_mode is :byte_value | :word_low | :word_high
+  if numeral.is_empty() and not is_in_number { return true }
+
+  // Typed right after another number, this one would have run into it.
+  if modes[..end - numeral.size].last() is some(:byte_value | :word_high) { return false }
+
+  // A point could still come and keep the digits as they are, unless a keyword has begun.
+  if not is_in_number {
+    return final_mode != :page or leading_number(numeral) is none
+  }
+
+  // A packed number can't follow a name or digits, and a shadowed one has to repeat its digits.
+  if tables.numbers == :packed { return modes[end] == :code }
+  number = leading_number(numeral) else return false
+  number.value.le_bytes().starts_with(body[end + 1..])
 }
 
 fn reads_as(numeral: [u8], value: u16) -> Bool {

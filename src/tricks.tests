@@ -247,3 +247,15 @@ test "a line that's cut short has no note just if it could have been typed" {
     }
   }
 }
+
+test "another trick in a line that's cut short doesn't decide the note on its last number" {
+  untypable = "typing it in would store different bytes"
+  false_number: List<u8> = ['3', 0x0E, 99, 0]
+  lie = "a number is shown as 3, but its value is 99"
+  ordinary: List<u8> = each([], [0xFF], ['+', '1'], ['+', '1', 0x0E], ['+', '1', 0x0E, 1])
+  odd: List<u8> = each(['1'], ['0', '7'], [0x0E], ['1', 0x0E, 1], ['+', '1', 0x0E, 2])
+  expect notes(:magpie, false_number + ordinary, is_cut: true) == [lie]
+  expect notes(:magpie, false_number + odd, is_cut: true) == [lie, untypable]
+  expect notes(:magpie, concat(["TO ", odd]), is_cut: true) == [untypable]
+  expect notes(:heron, [7, 0x0F], is_cut: true) == [Trick.control_code.note]
+}
