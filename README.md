@@ -143,6 +143,13 @@ such run, it takes the rest of the file, and `.cut` follows.
   damage and the place where a file is cut short.
 - `FF FF` where a line should start still ends the program, even if damage put it there. What follows
   is listed as `.bytes`.
+- An embedded 65535, even in a good line, can be taken for the end marker, since it's `FF FF` too.
+  Take heron's `10 POKE 2,65535`, `20 CLS` and so on up to 200, and drop the byte of line 50's text.
+  Plain `list` shows lines 10 to 40. Salvage shows none of them: it invents a line 8207, ends the
+  program there, and leaves the rest in `.bytes`. In the same way, a file that's cut short can seem
+  whole: one that stops right after `POKE 65535` gets `.end`, and no note that it's cut short.
+- Rows, whether `.damaged` or `.bytes`, get no notes on tricks. So salvage can show less than plain
+  `list`, and it's worth reading both.
 
 With `--salvage` alone, a file with no known signature is all `.bytes`, as it is without.
 `list --dialect NAME` takes wren, heron or magpie, and implies `--salvage`. If the file doesn't start
@@ -152,6 +159,16 @@ with that dialect's signature, even if it has another's, the listing starts:
     ; note: the file doesn't start with heron's signature
 
 Damage then starts at offset 0, and ends as above. If that leaves it no bytes, it gets no note.
+
+To salvage the rows that are left over after a false `.end`, tokenize them under `.dialect none`, and
+list the result with `--dialect`:
+
+    tmp/relist list --salvage worn.prg -o worn.lst
+    (echo .dialect none; grep '^\.bytes' worn.lst) | tmp/relist tokenize -o rest.prg
+    tmp/relist list --dialect heron rest.prg
+
+For the heron program above, that shows lines 60 to 200. Lines 20 to 40 are too few to be a run, so
+they're set aside with line 50.
 
 ## What's proved, and what's only tested
 The proofs cover the conversions and the label. How the command hands them its options and its input,

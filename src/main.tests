@@ -329,6 +329,37 @@ test "--dialect on a file with no lines" with scenarios {
   expect_salvaged(".dialect none\n.bytes 48 45 4C 4C 4F\n", "--dialect wren", expected)
 }
 
+test "README.md's program with 65535 misleads salvage, and its rows can be salvaged"
+    with scenarios {
+  clears = List.filled_by(19, at => "{20 + 10 * at} CLS\n")
+  (early, late) = (clears[..3].join(""), clears[4..].join(""))
+  text = ".dialect heron\n10 POKE 2,65535\n{early}.damaged 00 32 01\n{late}.end\n"
+  with_tool(() => {
+    expect run_command("tokenize -o worn.prg", input: text) == CommandResult {}
+    expect run_command("list worn.prg").stdout.contains("\n10 POKE 2,65535\n{early}")
+
+    lines = run_command("list --salvage worn.prg").stdout.lines().map(line => copy line)
+    expect lines.filter(line => line[0].is_digit() or line == ".end") == [`8207 ,{$0E}`, ".end"]
+
+    rows = lines.filter(line => line.starts_with(".bytes")).join("\n")
+    expect run_command("tokenize -o rest.prg", input: ".dialect none\n{rows}\n") == CommandResult {}
+    expect run_command("list --dialect heron rest.prg").stdout.ends_with("|\n{late}.end\n")
+  })
+}
+
+test "a file that stops right after 65535 seems whole to salvage" with scenarios {
+  expected = """
+    .dialect heron
+    10 CLS
+    ; note: damage starts at offset 7
+    .damaged 00 14 08 A0 20 0E                                ; |.... .|
+    .end
+
+    """
+  text = ".dialect heron\n10 CLS\n.cut\n.bytes 00 14 08 A0 20 0E FF FF\n"
+  expect_salvaged(text, "--salvage", expected)
+}
+
 test "--salvage alone lists a file with no known signature as before" with scenarios {
   with_tool(() => {
     expect run_command("list --salvage", input: program[1..])
