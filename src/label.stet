@@ -12,9 +12,7 @@ pub fn label_line(name: [u8]?) -> List<u8> {
   claim result.size <= 15 + 5 * source.size
 
   var line = copy "; listed from ".bytes
-  for at, byte in name else "standard input".bytes {
-    invariant if is_printable(source) { line == "; listed from ".bytes + source[..at] }
-
+  for byte in name else "standard input".bytes {
     if byte is ' '..='~' {
       line.push(byte)
     } else {

@@ -142,6 +142,8 @@ inline fn Lister.write_last_piece(edit self, tables: Tables, bytes: [u8]) -> Int
   proof {
     modes.entry_is_fair(tables, @modes[at], byte)
     if at > 0 { modes.entry_is_fair(tables, @modes[at - 1], bytes[at - 1]) }
+
+    // Whichever way a character is written below, it's read back as itself.
     if is_plain(byte) { reads_character(tables, @modes[at], byte, rest) }
   }
 

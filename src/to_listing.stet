@@ -137,13 +137,6 @@ fn ToListing.list_signature(edit self, input: [u8], edit out: List<u8>) -> Size 
   }
 
   proof reads_dialect(dialect.name)
-  proof one_line(
-    out,
-    ".dialect ".bytes + dialect.name.bytes,
-    :start,
-    :lines(dialect),
-    input[..signature_size],
-  )
   out.extend(".dialect {dialect.name}\n")
   @stage = :lines(dialect)
   signature_size
