@@ -66,4 +66,5 @@
 - A run with `-o` that's ended by a signal, such as Ctrl-C, leaves the old file whole.
 - A hidden temporary file is known by the name that the input leads to, in any folder, so a run with
   `-o` also refuses those of other Stet programs, such as `.partial-tree-of-site`. A hard link to one
-  is an ordinary input, and only the hidden name can go.
+  is an ordinary input, and only the hidden name can go. That's so even if the link was deleted after
+  the input was redirected from it.
