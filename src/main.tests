@@ -34,6 +34,71 @@ test "tokenize gives the file back" with scenarios {
   })
 }
 
+// Tokenizes a listing that has no notes, and expects `list` to give it back with them.
+fn expect_notes_added(expected: Str) {
+  text = expected.lines().filter(line => not line.starts_with(";")).join("\n") + "\n"
+  with_tool(() => {
+    expect run_command("tokenize -o a.prg", input: text) == CommandResult {}
+    expect run_command("list a.prg") == CommandResult { stdout: expected }
+  })
+}
+
+test "list notes each of a line's tricks, in a fixed order" with scenarios {
+  expect_notes_added("""
+    .dialect magpie
+    10 SET LIVES=3\{=99}
+    ; note on line 10: a number is shown as 3, but its value is 99
+    20 SAY "GO \{$C1}"\{$07}
+    ; note on line 20: control codes could hide or change what's on the screen
+    ; note on line 20: a keyword's byte is in a string, a remark or DATA, and wasn't expanded
+    30 WIPE:NOTE\{$08}\{$08}\{$08}\{$08}\{$08}
+    ; note on line 30: backspaces hide text, so the screen shows |30 WIPE|
+    30 \{T}O\{$FE}\{$0E}
+    ; note on line 30: a byte in the code isn't any keyword
+    ; note on line 30: it ends partway through a keyword or a number
+    ; note on line 30: typing it in would store different bytes
+    ; note on line 30: its number isn't above that of the line before
+    .end
+
+    """)
+}
+
+test "list keeps each kind of escape, and shows a last line that's cut short" with scenarios {
+  expect_notes_added("""
+    .dialect heron
+    10 PRINT \{#7}\{=7},300:\{INPUT}$' TO\{ }
+    ; note on line 10: typing it in would store different bytes
+    20 DATA TO,"A:B":PRINT INKEY$
+    .cut
+    ; note: the file stops in this line: 30 PRINT \{1}2
+    .bytes 00 1E 06 80 20 31 32                             ; |.... 12|
+
+    """)
+}
+
+test "tokenize skips a byte-order mark, comments and blank lines" with scenarios {
+  text =
+    "\u{FEFF}; tape 14\n\n.dialect wren no-signature\n.damaged 48 49\n  \n.cut ; the tape ran out"
+  with_tool(() => {
+    expect run_command("tokenize", input: text) == CommandResult { stdout: "HI" }
+  })
+}
+
+test "a mistake is reported with its line and its column" with scenarios {
+  (lines, message) = each<(Text, Str)>(
+    ("10 CLS\n20 GO", "line 3, column 6: the listing stops before its .end"),
+    (
+      "10 {"X".repeat(255)}\n20 {"X".repeat(256)}\n.end\n",
+      "line 3, column 259: the line takes more than 255 bytes once it's tokenized",
+    ),
+  )
+
+  with_tool(() => {
+    expect run_command("tokenize -o a.prg", input: ".dialect wren\n" + lines)
+      == CommandResult { exit_code: 1, stderr: "relist: {message}\n" }
+  })
+}
+
 test "a mistake in a listing exits with 1, and leaves the output as it was" with scenarios {
   with_tool(() => {
     stderr = "relist: line 2, column 10: this escape has no closing brace\n"
