@@ -23,7 +23,7 @@ pub type Lister {
   pub readonly final_mode: Mode = :code,
 
   // How many pieces were escaped because their plain text would be tokenized differently.
-  pub readonly untypable_pieces: Int = 0,
+  pub readonly untypable_pieces: Size = 0,
   pub readonly has_hex_escapes: Bool = false,
   text: [u8; max_text_size] = [0; max_text_size],
   start: TextPosition = max_text_size,

@@ -36,19 +36,64 @@ pub fn write_notes(
   if not lister.has_hex_escapes and lister.untypable_pieces == 0 { return }
 
   modes = lister.modes[..body.size]
-  var found = [false; Trick.all.size], false_numbers = 0
+  false_numbers = note_false_numbers(tables, number, body, modes, edit out)
+  note_byte_tricks(tables, number, body, modes, edit out)
+  if lister.final_mode.depth() > 0 and not is_cut {
+    write_note(number, "it ends partway through a keyword or a number", edit out)
+  }
+
+  // The lister escapes each piece that typing would store differently. A false number is exactly
+  // one such piece, since its value is escaped and the digits before that aren't, as in `3{=99}`.
+  // It has its own note, so the note on typing is for the other pieces.
+  other_pieces = lister.untypable_pieces - false_numbers
+  is_untypable = if is_cut {
+    is_cut_line_untypable(tables, body, modes, lister.final_mode, other_pieces)
+  } else {
+    other_pieces > 0
+  }
+
+  if is_untypable {
+    write_note(number, "typing it in would store different bytes", edit out)
+  }
+}
+
+// Notes each embedded number whose value isn't that of the digits before it, and returns how many
+// there are.
+fn note_false_numbers(
+  tables: Tables,
+  number: u16,
+  body: [u8],
+  modes: [Mode],
+  edit out: List<u8>,
+) -> Size {
+  proved require modes.size == body.size <= max_body_size and are_possible(modes)
+  claim adds_comments(old out, out)
+
+  if tables.numbers != :shadowed { return 0 }
+  var count: Size = 0
+  for at, mode in modes {
+    if mode != :word_high { continue }
+    value = body.load_le16(at - 1)
+    if shown_numeral(body[..at - 2], modes[..at - 2]) is some(shown)
+        and not reads_as(shown, value) {
+      note = "a number is shown as {shown.utf8_lossy()}, but its value is {value}"
+      write_note(number, note, edit out)
+      count += 1
+    }
+  }
+
+  count
+}
+
+fn note_byte_tricks(tables: Tables, number: u16, body: [u8], modes: [Mode], edit out: List<u8>) {
+  proved require modes.size == body.size <= max_body_size and are_possible(modes)
+  claim adds_comments(old out, out)
+
+  var found = [false; Trick.all.size]
   for at, byte in body {
-    role = tables.role(modes[at], byte)
-    if role == :opaque and trick_of(tables, modes[at], byte) is some(trick) {
+    if tables.role(modes[at], byte) == :opaque
+        and trick_of(tables, modes[at], byte) is some(trick) {
       found[Int(trick)] = true
-    } else if role == :word_number and tables.numbers == :shadowed {
-      value = body.load_le16(at - 1)
-      if shown_numeral(body[..at - 2], modes[..at - 2]) is some(shown)
-          and not reads_as(shown, value) {
-        note = "a number is shown as {shown.utf8_lossy()}, but its value is {value}"
-        write_note(number, note, edit out)
-        false_numbers += 1
-      }
     }
   }
 
@@ -57,18 +102,40 @@ pub fn write_notes(
     detail = if trick == :backspace { "|{screen_text(tables, number, body, modes)}|" } else { "" }
     write_note(number, trick.note + detail, edit out)
   }
+}
 
-  if lister.final_mode.depth() > 0 and not is_cut {
-    write_note(number, "it ends partway through a keyword or a number", edit out)
-  }
+// Whether a line that's cut short gets the note on typing. It does if no lost bytes could have made
+// it what typing stores. `escaped_pieces` counts the untypable pieces that have no other note.
+fn is_cut_line_untypable(
+  tables: Tables,
+  body: [u8],
+  modes: [Mode],
+  final_mode: Mode,
+  escaped_pieces: Int,
+) -> Bool {
+  proved require modes.size == body.size and final_mode.depth() <= body.size
 
-  // Digits that the file stops in are escaped, though what's lost may have made them ordinary.
-  end = body.size - lister.final_mode.depth()
-  is_escaped_by_cut = is_cut and ends_with_digits_to_embed(tables, body[..end], modes[..end])
-  if lister.untypable_pieces > false_numbers + Int(is_escaped_by_cut)
-      or (is_cut and not could_end_as_typed(tables, body, modes, lister.final_mode)) {
-    write_note(number, "typing it in would store different bytes", edit out)
-  }
+  // Lost bytes only bear on the last digits, and on any unfinished piece, which starts at `end`.
+  end = body.size - final_mode.depth()
+  digits = shown_numeral(body[..end], modes[..end]) else []
+  embedded = if tables.numbers == :digits { none } else { leading_number(digits) }
+  is_in_number = final_mode is :byte_value | :word_low | :word_high
+
+  // If typing would embed those digits, the lister escaped the first, as in `{1}2`. They're judged
+  // below, so that one escape doesn't count. Any other is for a piece that no lost byte can mend.
+  if escaped_pieces > Int(embedded is not none) { return true }
+  if digits.is_empty() and not is_in_number { return false }
+
+  // Typed right after another number, this one would have run into it.
+  if modes[..end - digits.size].last() is some(:byte_value | :word_high) { return true }
+
+  // A point could still come and keep the digits as they are, unless a keyword has begun.
+  if not is_in_number { return final_mode == :page and embedded is not none }
+
+  // A packed number can't follow a name or digits, and a shadowed one has to repeat its digits.
+  if tables.numbers == :packed { return modes[end] != :code }
+  number = embedded else return true
+  not number.value.le_bytes().starts_with(body[end + 1..])
 }
 
 pub fn write_note(number: u16, note: Str, edit out: List<u8>) {
@@ -95,37 +162,6 @@ fn shown_numeral(bytes: [u8], modes: [Mode]) -> [u8]? {
 
   numeral = bytes[first..]
   if numeral.any(c => c.is_digit()) and modes[first] == :code { numeral } else { none }
-}
-
-fn ends_with_digits_to_embed(tables: Tables, bytes: [u8], modes: [Mode]) -> Bool {
-  require modes.size == bytes.size
-
-  numeral = shown_numeral(bytes, modes) else return false
-  tables.numbers != :digits and leading_number(numeral) is not none
-}
-
-// Whether any lost bytes could have made a line's last digits, or its unfinished number, what
-// typing stores.
-fn could_end_as_typed(tables: Tables, body: [u8], modes: [Mode], final_mode: Mode) -> Bool {
-  proved require modes.size == body.size and final_mode.depth() <= body.size
-
-  end = body.size - final_mode.depth()
-  numeral = shown_numeral(body[..end], modes[..end]) else []
-  is_in_number = final_mode is :byte_value | :word_low | :word_high
-  if numeral.is_empty() and not is_in_number { return true }
-
-  // Typed right after another number, this one would have run into it.
-  if modes[..end - numeral.size].last() is some(:byte_value | :word_high) { return false }
-
-  // A point could still come and keep the digits as they are, unless a keyword has begun.
-  if not is_in_number {
-    return final_mode != :page or leading_number(numeral) is none
-  }
-
-  // A packed number can't follow a name or digits, and a shadowed one has to repeat its digits.
-  if tables.numbers == :packed { return modes[end] == :code }
-  number = leading_number(numeral) else return false
-  number.value.le_bytes().starts_with(body[end + 1..])
 }
 
 fn reads_as(numeral: [u8], value: u16) -> Bool {
