@@ -6,9 +6,45 @@
 
 pub const line_header_size = 3
 pub const max_body_size = 255
+pub const max_stored_line_size = line_header_size + max_body_size
 
 // This stands where a line's number would.
 pub const end_marker: u16 = 0xFFFF
+pub const end_marker_size = 2
+
+pub data Header { number: u16, length: u8 }
+
+// If `is_cut`, the bytes stop before the line does, and `body` is as much of it as they have.
+pub data Line { number: u16, body: [u8], is_cut: Bool } where body.size <= max_body_size
+
+pub inline fn starts_with_end_marker(bytes: [u8]) -> Bool { bytes.be16(0) == end_marker }
+
+// The header that the bytes start with. It's none if they stop in it, or start with the end marker.
+pub inline fn first_header(bytes: [u8]) -> Header? {
+  if bytes.size < line_header_size or starts_with_end_marker(bytes) { return none }
+  Header { number: bytes.load_be16(0), length: bytes[2] }
+}
+
+// The size of the whole line, with its header.
+pub inline fn Header.line_size(self) -> Size { line_header_size + Int(@length) }
+
+// The line that the bytes start with, if they start with a header.
+pub inline fn first_line(bytes: [u8]) -> Line? {
+  header = try first_header(bytes)
+  end = min(header.line_size(), bytes.size)
+  Line {
+    number: header.number,
+    body: bytes[line_header_size..end],
+    is_cut: end < header.line_size(),
+  }
+}
+
+// How many of the bytes it takes, with its header.
+pub fn Line.size(self) -> Size { line_header_size + @body.size }
+
+pub fn Line.is_out_of_order(self, last_number: u16?) -> Bool {
+  last_number is some(last) and @number <= last
+}
 
 // Whether the bytes stop before the line or the end marker that they start with does.
 pub fn is_cut_short(bytes: [u8]) -> Bool {

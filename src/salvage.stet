@@ -1,22 +1,22 @@
 // Guesses where damage starts and ends, as README.md gives it. Each function takes the file from
 // some place on: either all the rest of it, or at least `lookahead` bytes.
 import ./damage_rules as rules
-import ./layout { end_marker, is_cut_short, line_header_size, max_body_size }
+import ./layout {
+  end_marker_size, first_header, first_line, max_stored_line_size, starts_with_end_marker,
+}
 
 const lines_per_run = 8
-const max_line_size = line_header_size + max_body_size
 
 // The furthest that a guess looks is to the end of a run that starts at a line's last byte.
-pub const lookahead = max_line_size - 1 + lines_per_run * max_line_size
+pub const lookahead = max_stored_line_size - 1 + lines_per_run * max_stored_line_size
 
 // Whether damage starts here, where a line should.
 pub fn starts_damage(bytes: [u8], last_number: u16?) -> Bool {
   claim result == rules.is_damage(bytes, if last_number is some(last) { Int(last) } else { -1 })
 
-  number = bytes.be16(0) else return false
-  if number == end_marker or starts_run(bytes) { return false }
-  if hides_run(bytes) { return true }
-  not is_cut_short(bytes) and last_number is some(last) and number <= last
+  line = first_line(bytes) else return false
+  if starts_run(bytes) { return false }
+  hides_run(bytes) or (not line.is_cut and line.is_out_of_order(last_number))
 }
 
 // Whether damage that has reached this place ends before it.
@@ -38,13 +38,13 @@ fn starts_run(bytes: [u8]) -> Bool {
         rules.is_run(bytes) == rules.completes_run(bytes[at..], last, lines_per_run - count)
       }
 
-    number = bytes.be16(at) else return false
-    if number == end_marker { return count > 0 or bytes.size == 2 }
-    if number <= last { return false }
-    length = bytes.get(at + 2) else return false
-    at += line_header_size + length
+    rest = bytes[at..]
+    header = first_header(rest)
+      else return starts_with_end_marker(rest) and (count > 0 or rest.size == end_marker_size)
+    if header.number <= last { return false }
+    at += header.line_size()
     if at > bytes.size { return false }
-    last = number
+    last = header.number
   }
 
   true
@@ -55,10 +55,8 @@ fn hides_run(bytes: [u8]) -> Bool {
   claim result == rules.hides(bytes)
 
   // With no length there's no room for a run, and the end marker isn't a line.
-  length = bytes.get(2) else return false
-  if bytes.be16(0) == end_marker { return false }
-
-  for at in 1..min(line_header_size + Int(length), bytes.size) {
+  line = first_line(bytes) else return false
+  for at in 1..line.size() {
     invariant every earlier in 1..at { not rules.is_run(bytes[earlier..]) }
 
     if starts_run(bytes[at..]) { return true }
@@ -73,7 +71,7 @@ pub proof fn lookahead_is_enough(seen: [u8], more: [u8], last: Int) {
   claim rules.is_damage(seen + more, last) == rules.is_damage(seen, last)
   claim rules.is_end_of_damage(seen + more) == rules.is_end_of_damage(seen)
 
-  prove every at in 0..max_line_size {
+  prove every at in 0..max_stored_line_size {
     rules.is_run((seen + more)[at..]) == rules.is_run(seen[at..])
   } by {
     // From any byte of the first line, there's room for eight full lines.

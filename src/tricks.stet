@@ -58,8 +58,8 @@ pub fn write_notes(
 }
 
 // Notes each embedded number whose value isn't that of the digits before it, and returns how many
-// there are.
-fn note_false_numbers(
+// there are. This and the next are inline for the speed of files with notes on most lines.
+inline fn note_false_numbers(
   tables: Tables,
   number: u16,
   body: [u8],
@@ -70,9 +70,10 @@ fn note_false_numbers(
   claim adds_comments(old out, out)
 
   if tables.numbers != :shadowed { return 0 }
-  var count: Size = 0
-  for at, mode in modes {
-    if mode != :word_high { continue }
+  var count: Size = 0, next: Size = 0
+  while modes[next..].find(:word_high) is some(skipped) {
+    at = next + skipped
+    next = at + 1
     value = body.load_le16(at - 1)
     if shown_numeral(body[..at - 2], modes[..at - 2]) is some(shown)
         and not reads_as(shown, value) {
@@ -85,7 +86,13 @@ fn note_false_numbers(
   count
 }
 
-fn note_byte_tricks(tables: Tables, number: u16, body: [u8], modes: [Mode], edit out: List<u8>) {
+inline fn note_byte_tricks(
+  tables: Tables,
+  number: u16,
+  body: [u8],
+  modes: [Mode],
+  edit out: List<u8>,
+) {
   proved require modes.size == body.size <= max_body_size and are_possible(modes)
   claim adds_comments(old out, out)
 
