@@ -46,9 +46,10 @@ pub fn Line.is_out_of_order(self, last_number: u16?) -> Bool {
   last_number is some(last) and @number <= last
 }
 
-// Whether the bytes stop before the line or the end marker that they start with does.
-pub fn is_cut_short(bytes: [u8]) -> Bool {
-  claim if result { bytes.size < line_header_size + max_body_size }
+// Whether the bytes stop before the line or the end marker that they start with does. This is only
+// for claims, so it doesn't share the code above.
+pub spec fn is_cut_short(bytes: [u8]) -> Bool {
+  claim if result { bytes.size < max_stored_line_size }
 
   match bytes {
     [0xFF, 0xFF, ..] => false

@@ -6,7 +6,8 @@ import ./file_syntax { Step, adds_comments, adds_lines, dialect_named, directive
 import ./file_syntax {
   is_ascii_lines, is_tidy, more_lines, next_lines, one_comment, one_line, program_line, read_line,
 }
-import ./layout { end_marker, is_cut_short, line_header_size, max_body_size }
+import ./layout { Line, end_marker, end_marker_size, first_line, is_cut_short, max_body_size }
+import ./layout { max_stored_line_size, starts_with_end_marker }
 import ./lister { Lister, are_possible, hex_digit, max_text_size }
 import ./modes { Tables }
 import ./numbers { short_decimal }
@@ -56,7 +57,7 @@ pub ToListing is Converter {
   fn feed(edit self, input: [u8], edit out: List<u8>) -> Size {
     // Less than one line is ever held over, or with salvage, less than it has to look at.
     claim 0 <= input.size - result < salvage_window
-    claim if @salvage == :off { input.size - result < line_header_size + max_body_size }
+    claim if @salvage == :off { input.size - result < max_stored_line_size }
     claim if @salvage == :off and @listing_stage() is :lines(_) { is_cut_short(input[result..]) }
     claim @offset == old @offset + result
 
@@ -91,7 +92,7 @@ fn ToListing.list_input(edit self, input: [u8], edit out: List<u8>, is_last: Boo
   claim 0 <= input.size - result < salvage_window
   claim if is_last { @stage != :signature }
   claim if @salvage == :off or is_last {
-    input.size - result < line_header_size + max_body_size
+    input.size - result < max_stored_line_size
       and (@stage is not :lines(_) or is_cut_short(input[result..]))
   }
 
@@ -186,51 +187,85 @@ fn ToListing.list_lines(
   claim adds_lines(old out, out, :lines(dialect), @listing_stage(), input[..result])
 
   spec stage = @listing_stage()
-  tables = Tables.of(dialect)
   var used: Size = 0
-  while used < input.size {
+  while used < input.size and @stage != :just_ended {
     // What's been written stands for the input that's been used.
-    invariant adds_lines(old out, out, stage, stage, input[..used])
+    invariant adds_lines(old out, out, stage, @listing_stage(), input[..used])
 
+    if not is_last and @needs_more_to_guess(input[used..]) { break }
     spec before = out
-    if @salvage != :off {
-      if not is_last and input.size - used < salvage_window { break }
-      if @list_damage(dialect, input[used..], offset_after(offset, used), edit out) is some(size) {
-        proof next_lines(old out, before, out, stage, stage, stage, input, used, used + size)
-        used += size
-        continue
-      }
-    }
-
-    number = input.be16(used) else break
-    if number == end_marker {
-      out.extend(".end\n")
-      proof {
-        reads_ending(dialect)
-        one_line(before, ".end", stage, :raw_bytes, input[used..used + 2])
-        next_lines(old out, before, out, stage, stage, :raw_bytes, input, used, used + 2)
-      }
-
-      @stage = :just_ended
-      return used + 2
-    }
-
-    length = input.get(used + 2) else break
-    end = used + line_header_size + length
-    if end > input.size { break }
-    body = input[used + line_header_size..end]
-    @list_line(tables, number, body, edit out)
-    proof {
-      reads_program_line(dialect, number, @lister.line_text(), body)
-      next_lines(old out, before, out, stage, stage, stage, input, used, end)
-    }
-
-    @write_line_notes(tables, number, body, edit out, is_cut: false)
-    @last_number = number
-    used = end
+    size = @list_next(dialect, input[used..], offset_after(offset, used), edit out) else break
+    proof next_lines(old out, before, out, stage, stage, @listing_stage(), input, used, used + size)
+    used += size
   }
 
   used
+}
+
+fn ToListing.needs_more_to_guess(self, input: [u8]) -> Bool {
+  @salvage != :off and input.size < salvage_window
+}
+
+// Lists the row of damage, the end marker or the line that the input starts with, and returns its
+// size, or none if the input stops partway through. This and the steps for a line are inline, for
+// the speed of files with short lines.
+inline fn ToListing.list_next(
+  edit self,
+  dialect: Dialect,
+  input: [u8],
+  offset: Int,
+  edit out: List<u8>,
+) -> Size? {
+  proved require @stage == :lines(dialect) and not input.is_empty()
+  claim if result is some(size) {
+    1 <= size <= input.size
+      and (@stage == :just_ended or @stage == :lines(dialect))
+      and adds_lines(old out, out, :lines(dialect), @listing_stage(), input[..size])
+  } else {
+    is_cut_short(input) and out == old out and @stage == :lines(dialect)
+  }
+
+  if @salvage != :off and @list_damage(dialect, input, offset, edit out) is some(size) {
+    return size
+  }
+
+  if starts_with_end_marker(input) {
+    @list_end(dialect, edit out)
+    return end_marker_size
+  }
+
+  line = try first_line(input)
+  if line.is_cut { return none }
+  @list_whole_line(dialect, line, edit out)
+  line.size()
+}
+
+fn ToListing.list_end(edit self, dialect: Dialect, edit out: List<u8>) {
+  claim adds_lines(old out, out, :lines(dialect), :raw_bytes, [0xFF, 0xFF])
+    and @stage == :just_ended
+
+  proof {
+    reads_ending(dialect)
+    one_line(out, ".end", :lines(dialect), :raw_bytes, [0xFF, 0xFF])
+  }
+
+  out.extend(".end\n")
+  @stage = :just_ended
+}
+
+inline fn ToListing.list_whole_line(edit self, dialect: Dialect, line: Line, edit out: List<u8>) {
+  proved require line.number != end_marker
+  claim adds_lines(old out, out, :lines(dialect), :lines(dialect), stored(line.number, line.body))
+
+  tables = Tables.of(dialect)
+  @write_line(tables, line, edit out)
+  proof {
+    reads_program_line(dialect, line.number, @lister.line_text(), line.body)
+    prove adds_lines(old out, out, :lines(dialect), :lines(dialect), stored(line.number, line.body))
+  }
+
+  tricks.write_notes(tables, @lister, line, @last_number, edit out)
+  @last_number = line.number
 }
 
 // If the input starts with damage, lists one row of it and returns the row's size.
@@ -273,36 +308,19 @@ spec fn numbered(number: u16, text: [u8]) -> [u8] {
   if text.size == 0 { decimal(number) } else { decimal(number) + [' '] + text }
 }
 
-fn ToListing.list_line(edit self, tables: Tables, number: u16, body: [u8], edit out: List<u8>) {
-  require body.size <= max_body_size
-  claim out == old out + numbered(number, @lister.line_text()) + ['\n']
-  claim bytes_of(tables, :code, @lister.line_text()) == body and is_printable(@lister.line_text())
-  claim are_possible(@lister.modes[..body.size]) and @lister.final_mode.depth() <= body.size
+// Writes the line's number and text, and leaves in the lister what its notes need.
+inline fn ToListing.write_line(edit self, tables: Tables, line: Line, edit out: List<u8>) {
+  claim out == old out + numbered(line.number, @lister.line_text()) + ['\n']
+  claim bytes_of(tables, :code, @lister.line_text()) == line.body
+  claim is_printable(@lister.line_text())
+  claim are_possible(@lister.modes[..line.body.size])
+    and @lister.final_mode.depth() <= line.body.size
 
-  @lister.list(tables, body)
-  out.extend_number(number, 10)
-  if not body.is_empty() { out.push(' ') }
+  @lister.list(tables, line.body)
+  out.extend_number(line.number, 10)
+  if not line.body.is_empty() { out.push(' ') }
   out.extend(@lister.line_text())
   out.push('\n')
-}
-
-// The notes on the line that `list_line` has just listed.
-fn ToListing.write_line_notes(
-  self,
-  tables: Tables,
-  number: u16,
-  body: [u8],
-  edit out: List<u8>,
-  is_cut: Bool,
-) {
-  proved require body.size <= max_body_size and are_possible(@lister.modes[..body.size])
-  proved require @lister.final_mode.depth() <= body.size
-  claim adds_comments(old out, out)
-
-  tricks.write_notes(tables, @lister, number, body, edit out, is_cut)
-  if @last_number is some(last) and number <= last {
-    tricks.write_note(number, "its number isn't above that of the line before", edit out)
-  }
 }
 
 // What's left of a last line is kept in hex, and shown in a comment for the reader.
@@ -313,18 +331,16 @@ fn ToListing.list_cut(edit self, dialect: Dialect, rest: [u8], edit out: List<u8
   out.extend(".cut\n")
   prove adds_lines(old out, out, :lines(dialect), :raw_bytes, [])
   spec before = out
-  if rest.size > line_header_size {
-    number = rest.load_be16(0)
-    body = rest[line_header_size..]
+  if first_line(rest) is some(line) and not line.body.is_empty() {
     out.extend("; note: the file stops in this line: ")
-    @list_line(Tables.of(dialect), number, body, edit out)
+    @write_line(Tables.of(dialect), line, edit out)
     proof {
-      short_decimal(number)
-      shown = numbered(number, @lister.line_text())
+      short_decimal(line.number)
+      shown = numbered(line.number, @lister.line_text())
       one_comment(before, "; note: the file stops in this line: ".bytes + shown)
     }
 
-    @write_line_notes(Tables.of(dialect), number, body, edit out, is_cut: true)
+    tricks.write_notes(Tables.of(dialect), @lister, line, @last_number, edit out)
   } else {
     write_note("the file stops before its end marker", edit out)
   }

@@ -1,6 +1,6 @@
 // Writes a note for each trick in a line. Notes are comments, so they don't affect the round trip.
 import ./file_syntax { adds_comments }
-import ./layout { max_body_size }
+import ./layout { Line }
 import ./lister { Lister, are_possible }
 import ./modes { Mode, Tables, entry_is_fair }
 import ./numbers { leading_number, short_decimal }
@@ -19,41 +19,52 @@ table Trick       | note: Str {
   unknown_keyword | "a byte in the code isn't any keyword"
 }
 
-// `lister` has to have just listed this body. If `is_cut`, the file stops before the line does.
-pub fn write_notes(
+// `lister` has to have just listed this line. `last_number` is that of the line before it.
+pub inline fn write_notes(
   tables: Tables,
   lister: Lister,
-  number: u16,
-  body: [u8],
+  line: Line,
+  last_number: u16?,
   edit out: List<u8>,
-  is_cut: Bool,
 ) {
-  proved require body.size <= max_body_size and are_possible(lister.modes[..body.size])
-  proved require lister.final_mode.depth() <= body.size
+  proved require are_possible(lister.modes[..line.body.size])
+  proved require lister.final_mode.depth() <= line.body.size
   claim adds_comments(old out, out)
 
-  // Every trick shows up as an escape, and most lines have none.
-  if not lister.has_hex_escapes and lister.untypable_pieces == 0 { return }
+  // Every trick in the body shows up as an escape, and most lines have none.
+  if lister.has_hex_escapes or lister.untypable_pieces > 0 {
+    note_body(tables, lister, line, edit out)
+  }
 
-  modes = lister.modes[..body.size]
-  false_numbers = note_false_numbers(tables, number, body, modes, edit out)
-  note_byte_tricks(tables, number, body, modes, edit out)
-  if lister.final_mode.depth() > 0 and not is_cut {
-    write_note(number, "it ends partway through a keyword or a number", edit out)
+  if line.is_out_of_order(last_number) {
+    write_note(line.number, "its number isn't above that of the line before", edit out)
+  }
+}
+
+fn note_body(tables: Tables, lister: Lister, line: Line, edit out: List<u8>) {
+  proved require are_possible(lister.modes[..line.body.size])
+  proved require lister.final_mode.depth() <= line.body.size
+  claim adds_comments(old out, out)
+
+  modes = lister.modes[..line.body.size]
+  false_numbers = note_false_numbers(tables, line, modes, edit out)
+  note_byte_tricks(tables, line, modes, edit out)
+  if lister.final_mode.depth() > 0 and not line.is_cut {
+    write_note(line.number, "it ends partway through a keyword or a number", edit out)
   }
 
   // The lister escapes each piece that typing would store differently. A false number is exactly
   // one such piece, since its value is escaped and the digits before that aren't, as in `3{=99}`.
   // It has its own note, so the note on typing is for the other pieces.
   other_pieces = lister.untypable_pieces - false_numbers
-  is_untypable = if is_cut {
-    is_cut_line_untypable(tables, body, modes, lister.final_mode, other_pieces)
+  is_untypable = if line.is_cut {
+    is_cut_line_untypable(tables, line.body, modes, lister.final_mode, other_pieces)
   } else {
     other_pieces > 0
   }
 
   if is_untypable {
-    write_note(number, "typing it in would store different bytes", edit out)
+    write_note(line.number, "typing it in would store different bytes", edit out)
   }
 }
 
@@ -61,12 +72,11 @@ pub fn write_notes(
 // there are. This and the next are inline for the speed of files with notes on most lines.
 inline fn note_false_numbers(
   tables: Tables,
-  number: u16,
-  body: [u8],
+  line: Line,
   modes: [Mode],
   edit out: List<u8>,
 ) -> Size {
-  proved require modes.size == body.size <= max_body_size and are_possible(modes)
+  proved require modes.size == line.body.size and are_possible(modes)
   claim adds_comments(old out, out)
 
   if tables.numbers != :shadowed { return 0 }
@@ -74,11 +84,11 @@ inline fn note_false_numbers(
   while modes[next..].find(:word_high) is some(skipped) {
     at = next + skipped
     next = at + 1
-    value = body.load_le16(at - 1)
-    if shown_numeral(body[..at - 2], modes[..at - 2]) is some(shown)
+    value = line.body.load_le16(at - 1)
+    if shown_numeral(line.body[..at - 2], modes[..at - 2]) is some(shown)
         and not reads_as(shown, value) {
       note = "a number is shown as {shown.utf8_lossy()}, but its value is {value}"
-      write_note(number, note, edit out)
+      write_note(line.number, note, edit out)
       count += 1
     }
   }
@@ -86,18 +96,12 @@ inline fn note_false_numbers(
   count
 }
 
-inline fn note_byte_tricks(
-  tables: Tables,
-  number: u16,
-  body: [u8],
-  modes: [Mode],
-  edit out: List<u8>,
-) {
-  proved require modes.size == body.size <= max_body_size and are_possible(modes)
+inline fn note_byte_tricks(tables: Tables, line: Line, modes: [Mode], edit out: List<u8>) {
+  proved require modes.size == line.body.size and are_possible(modes)
   claim adds_comments(old out, out)
 
   var found = [false; Trick.all.size]
-  for at, byte in body {
+  for at, byte in line.body {
     if tables.role(modes[at], byte) == :opaque
         and trick_of(tables, modes[at], byte) is some(trick) {
       found[Int(trick)] = true
@@ -106,8 +110,8 @@ inline fn note_byte_tricks(
 
   for trick in Trick.all {
     if not found[Int(trick)] { continue }
-    detail = if trick == :backspace { "|{screen_text(tables, number, body, modes)}|" } else { "" }
-    write_note(number, trick.note + detail, edit out)
+    detail = if trick == :backspace { "|{screen_text(tables, line, modes)}|" } else { "" }
+    write_note(line.number, trick.note + detail, edit out)
   }
 }
 
@@ -195,18 +199,18 @@ fn starts_longer_piece(tables: Tables, mode: Mode, byte: u8) -> Bool {
 
 // What the machine's own LIST leaves on the screen, where a backspace rubs out the character before
 // it, even in the line's number. A byte that isn't a character is shown as `?`.
-fn screen_text(tables: Tables, number: u16, body: [u8], modes: [Mode]) -> Text {
-  proved require modes.size == body.size and are_possible(modes)
-  claim is_printable(result) and result.size <= 6 + 8 * body.size
+fn screen_text(tables: Tables, line: Line, modes: [Mode]) -> Text {
+  proved require modes.size == line.body.size and are_possible(modes)
+  claim is_printable(result) and result.size <= 6 + 8 * line.body.size
 
-  var screen = concat(["{number} "])
-  for at, byte in body {
+  var screen = concat(["{line.number} "])
+  for at, byte in line.body {
     invariant is_printable(screen) and screen.size <= 6 + 8 * at
 
     mode = modes[at]
     proof {
       entry_is_fair(tables, mode, byte)
-      if at > 0 { short_decimal(body.load_le16(at - 1)) }
+      if at > 0 { short_decimal(line.body.load_le16(at - 1)) }
     }
 
     match tables.role(mode, byte) {
@@ -214,7 +218,7 @@ fn screen_text(tables: Tables, number: u16, body: [u8], modes: [Mode]) -> Text {
       :keyword | :page_keyword => screen.extend(tables.letters_of(mode == :page, byte).text())
       :byte_number => screen.extend_number(byte, 10)
       :word_number => if tables.numbers == :packed {
-        screen.extend_number(body.load_le16(at - 1), 10)
+        screen.extend_number(line.body.load_le16(at - 1), 10)
       }
       :opaque => if trick_of(tables, mode, byte) == :backspace {
         screen.pop()

@@ -5,7 +5,7 @@ import ./model { Parts }
 fn notes(dialect: Dialect, body: [u8], is_cut: Bool = false) -> List<Text> {
   var lister = Lister(), out = List<u8>()
   lister.list(Tables.of(dialect), body)
-  write_notes(Tables.of(dialect), lister, 10, body, edit out, is_cut)
+  write_notes(Tables.of(dialect), lister, Line { number: 10, body, is_cut }, none, edit out)
   out.utf8_lossy().lines().map(line => copy line.trim_prefix("; note on line 10: "))
 }
 

@@ -28,6 +28,13 @@ proof fn trims(before: [u8], middle: [u8], after: [u8]) {
   claim (before + middle + after).trim() == middle
 }
 
+// A whole line's bytes in a file.
+spec fn stored(number: u16, body: [u8]) -> [u8] {
+  require body.size <= max_body_size
+
+  [u8(number / 256), u8(number % 256), u8(body.size)] + body
+}
+
 proof fn reads_program_line(dialect: Dialect, number: u16, text: [u8], body: [u8]) {
   require number != end_marker,
     body.size <= max_body_size,
@@ -36,10 +43,8 @@ proof fn reads_program_line(dialect: Dialect, number: u16, text: [u8], body: [u8
   require bytes_of(Tables.of(dialect), :code, text) == body
 
   spec line = numbered(number, text)
-  claim read_line(:lines(dialect), line) == Step {
-    stage: :lines(dialect),
-    bytes: [u8(number / 256), u8(number % 256), u8(body.size)] + body,
-  }
+  claim read_line(:lines(dialect), line)
+    == Step { stage: :lines(dialect), bytes: stored(number, body) }
 
   digits = decimal(number)
   number_reads_back(number, 0)
