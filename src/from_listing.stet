@@ -3,21 +3,21 @@ import ./dialects { Dialect }
 import ./file_syntax { Stage, Step, after_bytes, crs_end_lines, max_line_size, read_lines }
 import ./file_syntax { starts_last_line }
 import ./layout { end_marker }
+import ./line_ends { Cursor }
 import ./mistakes { BadListing, Mistake, Problem }
 import ./modes { Tables }
 import ./streaming { Converter }
 import ./tokenizer { BodyBuffer, tokenize }
 
-const byte_order_mark: [u8] = [0xEF, 0xBB, 0xBF]
-
 pub type FromListing {
   pub readonly stage: Stage = :start,
-  pub readonly line_number: Int = 1,
-  pub readonly is_in_long_comment: Bool = false,
+  pub readonly cursor: Cursor,
   body: BodyBuffer,
 }
 
-pub fn FromListing.new() -> FromListing { FromListing { body: [0; layout.max_body_size + 8] } }
+pub fn FromListing.new() -> FromListing {
+  FromListing { cursor: Cursor(), body: [0; layout.max_body_size + 8] }
+}
 
 pub FromListing is Converter {
   fn feed(edit self, input: [u8], edit out: List<u8>) -> Size fails BadListing {
@@ -25,7 +25,7 @@ pub FromListing is Converter {
     claim if succeeds { 0 <= input.size - result <= max_line_size }
 
     // Each line takes a byte, which is what keeps their count from overflowing.
-    claim if succeeds { @line_number <= old @line_number + result }
+    claim if succeeds { @cursor.line_number <= old @cursor.line_number + result }
 
     // It never passes a CR until it has seen a line feed after it.
     claim if succeeds {
@@ -36,63 +36,50 @@ pub FromListing is Converter {
     claim every at in 0..=input.size {
       if succeeds
           and starts_last_line(input, at)
-          and (at > 0 or not old @is_in_long_comment)
+          and (at > 0 or not old @cursor.is_in_long_comment)
           and (at == input.size or input[at] == '.') {
-        result == at and not @is_in_long_comment
+        result == at and not @cursor.is_in_long_comment
       }
     }
 
     // It gives the bytes that the input's whole lines stand for.
     spec whole = read_lines(old @stage, input)
-    spec is_covered = whole is not none and not old @is_in_long_comment
+    spec is_covered = whole is not none and not old @cursor.is_in_long_comment
     claim if is_covered and whole is some(progress) {
       succeeds
         and out == old out + progress.bytes
         and input[result..] == progress.rest
         and @stage == progress.stage
-        and not @is_in_long_comment
+        and not @cursor.is_in_long_comment
     }
 
     var used: Size = 0
     while input[used..].find('\n') is some(size) {
       invariant if is_covered {
-        not @is_in_long_comment
+        not @cursor.is_in_long_comment
           and whole == after_bytes(out[old out.size..], read_lines(@stage, input[used..]))
       }
 
-      @read_line(input[used..used + size], edit out)
-      @is_in_long_comment = false
-      @line_number += 1
+      _ = @read_line(input[used..used + size], edit out)
+      @cursor.next_line()
       used += size + 1
     }
 
-    if input.size - used <= max_line_size { return used }
-
-    // Only a comment can be this long, so there's no need to wait for its end.
-    @read_line(input[used..], edit out)
-    @is_in_long_comment = true
-
-    // A CR is held over, since the byte after it decides whether it's a mistake.
-    if input.ends_with("\r") { input.size - 1 } else { input.size }
+    used + @cursor.skip_unended(input[used..])
   }
 
   fn finish(edit self, rest: [u8], edit out: List<u8>) fails BadListing {
     claim if rest.size == 0 and old @stage == :raw_bytes { succeeds and out == old out }
     claim if succeeds { crs_end_lines(rest, rest.size) }
-    claim if not old @is_in_long_comment and rest.starts_with(".bytes") and rest.last() != '\r' {
+    claim if not old @cursor.is_in_long_comment
+        and rest.starts_with(".bytes")
+        and rest.last() != '\r' {
       fails
     }
 
-    @read_line(rest, edit out)
+    if @read_line(rest, edit out) == :bytes_row { @cursor.check_last_row(rest) }
     if @stage != :raw_bytes {
-      problem: Problem = if @stage == :start { :no_dialect } else { :no_end }
-      fail BadListing { line: @line_number, column: @column(rest.size), problem }
-    }
-
-    // Only its line end shows that a row is whole. Any other line that's cut short either loses no
-    // bytes or leaves the listing without its `.end`.
-    if not @is_in_long_comment and rest.starts_with(".bytes") and not rest.ends_with("\r") {
-      fail BadListing { line: @line_number, column: @column(rest.size), problem: :unfinished_row }
+      fail @cursor.mistake_at(rest.size, if @stage == :start { :no_dialect } else { :no_end })
     }
   }
 }
@@ -101,52 +88,34 @@ spec fn takes(step: Step, stage: Stage, before: [u8], after: [u8]) -> Bool {
   stage == step.stage and after == before + step.bytes
 }
 
-fn FromListing.read_line(edit self, raw_line: [u8], edit out: List<u8>) fails BadListing {
+// A `.bytes` row is the only line that needs a line end.
+type LineKind = bytes_row | other
+
+// This and the steps for a program line are inline, for the speed of listings with short lines.
+inline fn FromListing.read_line(edit self, raw_line: [u8], edit out: List<u8>) -> LineKind
+    fails BadListing {
   claim (old out).is_prefix_of(out)
   claim if raw_line.size == 0 { succeeds and out == old out and @stage == old @stage }
-  claim if not old @is_in_long_comment
+  claim if not old @cursor.is_in_long_comment
       and file_syntax.read_line(old @stage, raw_line) is some(step) {
     succeeds and takes(step, @stage, old out, out)
   }
 
-  unmarked = if @line_number == 1 { without_byte_order_mark(raw_line) } else { raw_line }
-  is_comment = @is_in_long_comment or unmarked is [';', ..]
-  if find_stray_cr(raw_line) is some(at) and (is_comment or at < max_line_size) {
-    fail BadListing { line: @line_number, column: @column(at), problem: :stray_cr }
-  }
-
-  if is_comment { return }
-  if raw_line.size > max_line_size {
-    fail BadListing { line: @line_number, column: max_line_size + 1, problem: :line_too_long }
-  }
-
-  line = unmarked.strip_suffix("\r") else unmarked
-  @read_statement(line, edit out) catch mistake {
-    fail BadListing { line: @line_number, column: mistake.offset + 1, problem: mistake.problem }
-  }
-}
-
-// The first CR that has more of the line after it.
-fn find_stray_cr(line: [u8]) -> Size? { (line.strip_suffix("\r") else line).find('\r') }
-
-// The column of a byte in what's left of this line. All that are past the limit have the same one.
-fn FromListing.column(self, offset: Size) -> Int {
-  if @is_in_long_comment { max_line_size + 1 } else { min(offset, max_line_size) + 1 }
-}
-
-fn without_byte_order_mark(line: [u8]) -> [u8] { line.strip_prefix(byte_order_mark) else line }
-
-fn FromListing.read_statement(edit self, line: [u8], edit out: List<u8>) fails Mistake {
+  line = @cursor.statement(raw_line)
   match line {
-    ['0'..='9', ..] => @read_program_line(line, edit out)
-    ['.', ..] => @read_directive(line.cut(';').0, edit out) catch problem {
-      fail Mistake { offset: 0, problem }
+    ['0'..='9', ..] => @read_program_line(line, edit out) catch mistake {
+      fail @cursor.mistake_at(mistake.offset, mistake.problem)
     }
-    else => if not line.trim().is_empty() { fail Mistake { offset: 0, problem: :unknown_line } }
+    ['.', ..] => return @read_directive(line.cut(';').0, edit out) catch problem {
+      fail @cursor.mistake_at(0, problem)
+    }
+    else => if not line.trim().is_empty() { fail @cursor.mistake_at(0, :unknown_line) }
   }
+
+  :other
 }
 
-fn FromListing.read_program_line(edit self, line: [u8], edit out: List<u8>) fails Mistake {
+inline fn FromListing.read_program_line(edit self, line: [u8], edit out: List<u8>) fails Mistake {
   claim (old out).is_prefix_of(out)
   claim if fails mistake { 0 <= mistake.offset <= line.size }
   claim if file_syntax.program_line(old @stage, line) is some(bytes) {
@@ -168,7 +137,7 @@ fn FromListing.read_program_line(edit self, line: [u8], edit out: List<u8>) fail
   out.extend(@body[..size])
 }
 
-fn FromListing.read_directive(edit self, line: [u8], edit out: List<u8>) fails Problem {
+fn FromListing.read_directive(edit self, line: [u8], edit out: List<u8>) -> LineKind fails Problem {
   claim (old out).is_prefix_of(out)
   claim if file_syntax.directive(old @stage, line) is some(step) {
     succeeds and takes(step, @stage, old out, out)
@@ -188,6 +157,7 @@ fn FromListing.read_directive(edit self, line: [u8], edit out: List<u8>) fails P
     ".bytes" => {
       if @stage != :raw_bytes { fail @misplaced() }
       read_hex(operands, edit out)
+      return :bytes_row
     }
     ".damaged" => {
       if @stage is not :lines(_) { fail @misplaced() }
@@ -195,6 +165,8 @@ fn FromListing.read_directive(edit self, line: [u8], edit out: List<u8>) fails P
     }
     else => fail Problem.unknown_line
   }
+
+  :other
 }
 
 // The first word, and the rest without the spaces around it.

@@ -105,17 +105,18 @@ fn restored(listing: [u8], pieces: [Size]) -> List<u8> {
   var converter = FromListing(), file = List<u8>(), used = 0, arrived = 0
   for turn in 0..pieces.size + 1 {
     invariant 0 <= used <= arrived <= listing.size and crs_end_lines(listing, used)
-    invariant converter.line_number <= used + 1  // So the count of lines can't overflow.
+    invariant converter.cursor.line_number <= used + 1  // So the count of lines can't overflow.
 
     // A last line that starts with a dot is held over whole.
     invariant every at in 0..listing.size {
       if file_syntax.starts_last_line(listing, at) and listing[at] == '.' {
-        (used < at and turn <= pieces.size) or (used == at and not converter.is_in_long_comment)
+        (used < at and turn <= pieces.size)
+          or (used == at and not converter.cursor.is_in_long_comment)
       }
     }
 
     invariant if is_complete {
-      not converter.is_in_long_comment
+      not converter.cursor.is_in_long_comment
         and whole == after_bytes(file, read_lines(converter.stage, listing[used..]))
         and (turn <= pieces.size or (used == listing.size and converter.stage == :raw_bytes))
     }
