@@ -8,7 +8,7 @@ import ./modes { Tables }
 import ./syntax { bytes_of, hex_value, is_printable }
 
 // This is well above the longest line that can be tokenized. Only a comment can be longer.
-pub const max_line_size = 4096
+pub const max_listing_line_size = 4096
 
 // How far a listing has got.
 pub type Stage = start | lines(Dialect) | raw_bytes
@@ -23,7 +23,11 @@ pub spec fn read_lines(stage: Stage, text: [u8]) -> Progress? {
   decreases text.size
 
   size = text.find('\n') else {
-    return if text.size <= max_line_size { Progress { stage, bytes: [], rest: text } } else { none }
+    return if text.size <= max_listing_line_size {
+      Progress { stage, bytes: [], rest: text }
+    } else {
+      none
+    }
   }
 
   step = try read_line(stage, text[..size])
@@ -155,7 +159,9 @@ pub spec fn stops_in_row(text: [u8]) -> Bool {
   }
 }
 
-pub spec fn is_tidy(line: [u8]) -> Bool { line.size <= max_line_size and is_printable(line) }
+pub spec fn is_tidy(line: [u8]) -> Bool {
+  line.size <= max_listing_line_size and is_printable(line)
+}
 
 pub spec fn is_ascii_lines(text: [u8]) -> Bool {
   every c in text { ' ' <= c <= '~' or c == '\n' }

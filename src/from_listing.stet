@@ -1,6 +1,6 @@
 // Turns a listing into the program file that it stands for.
 import ./dialects { Dialect }
-import ./file_syntax { Stage, Step, after_bytes, crs_end_lines, max_line_size, read_lines }
+import ./file_syntax { Stage, Step, after_bytes, crs_end_lines, max_listing_line_size, read_lines }
 import ./file_syntax { starts_last_line }
 import ./layout { end_marker }
 import ./line_ends { Cursor }
@@ -22,7 +22,7 @@ pub fn FromListing.new() -> FromListing {
 pub FromListing is Converter {
   fn feed(edit self, input: [u8], edit out: List<u8>) -> Size fails BadListing {
     // At most one line is ever held over.
-    claim if succeeds { 0 <= input.size - result <= max_line_size }
+    claim if succeeds { 0 <= input.size - result <= max_listing_line_size }
 
     // Each line takes a byte, which is what keeps their count from overflowing.
     claim if succeeds { @cursor.line_number <= old @cursor.line_number + result }

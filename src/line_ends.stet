@@ -1,6 +1,6 @@
 // The rules on where a listing's lines end: a CR, a line that's too long, a long comment and a last
 // row with no line end. They also decide the line and the column of every mistake.
-import ./file_syntax { max_line_size }
+import ./file_syntax { max_listing_line_size }
 import ./mistakes { BadListing, Problem }
 
 const byte_order_mark: [u8] = [0xEF, 0xBB, 0xBF]
@@ -20,12 +20,12 @@ pub fn Cursor.next_line(edit self) {
 pub inline fn Cursor.statement(self, line: [u8]) -> [u8] fails BadListing {
   unmarked = if @line_number == 1 { line.strip_prefix(byte_order_mark) else line } else { line }
   is_comment = @is_in_long_comment or unmarked is [';', ..]
-  if without_last_cr(line).find('\r') is some(at) and (is_comment or at < max_line_size) {
+  if without_last_cr(line).find('\r') is some(at) and (is_comment or at < max_listing_line_size) {
     fail @mistake_at(at, :stray_cr)
   }
 
   if is_comment { return [] }
-  if line.size > max_line_size { fail @mistake_at(max_line_size, :line_too_long) }
+  if line.size > max_listing_line_size { fail @mistake_at(max_listing_line_size, :line_too_long) }
   without_last_cr(unmarked)
 }
 
@@ -33,7 +33,7 @@ fn without_last_cr(line: [u8]) -> [u8] { line.strip_suffix("\r") else line }
 
 // Takes a line whose end hasn't arrived, and returns how many of its bytes needn't be held over.
 pub fn Cursor.skip_unended(edit self, line: [u8]) -> Size fails BadListing {
-  if line.size <= max_line_size { return 0 }
+  if line.size <= max_listing_line_size { return 0 }
 
   // Any line this long is refused unless it's a comment, so there's no need to wait for its end.
   _ = @statement(line)
@@ -52,6 +52,11 @@ pub fn Cursor.check_last_row(self, row: [u8]) fails BadListing {
 
 // A mistake at a byte of what's left of this line. All those past the limit share one column.
 pub fn Cursor.mistake_at(self, offset: Int, problem: Problem) -> BadListing {
-  before = if @is_in_long_comment { max_line_size } else { min(offset, max_line_size) }
+  before = if @is_in_long_comment {
+    max_listing_line_size
+  } else {
+    min(offset, max_listing_line_size)
+  }
+
   BadListing { line: @line_number, column: before + 1, problem }
 }

@@ -245,7 +245,7 @@ fn Lister.write_word(edit self, tables: Tables, bytes: [u8]) -> Int {
 
   if tables.numbers == :packed {
     if value > 0xFF and @write_plain_number(value, marker_at) { return 3 }
-  } else if shown_number(bytes[..marker_at], @modes[..marker_at]) is some(shown) {
+  } else if number_to_embed(bytes[..marker_at], @modes[..marker_at]) is some(shown) {
     if shown.value == value and @write_plain_number(value, marker_at - shown.size) {
       return shown.size + 3
     }
@@ -255,8 +255,8 @@ fn Lister.write_word(edit self, tables: Tables, bytes: [u8]) -> Int {
   3
 }
 
-// Finds the number in digits that the bytes end with, unless those digits are part of a name.
-fn shown_number(bytes: [u8], modes: [Mode]) -> Number? {
+// The number that typing would embed after the digits that the bytes end with, if there is one.
+fn number_to_embed(bytes: [u8], modes: [Mode]) -> Number? {
   require modes.size == bytes.size
   claim if result is some(number) {
     number.size <= bytes.size

@@ -291,7 +291,7 @@ test "output keeps up with input that hasn't ended" with scenarios {
 
 // Tokenizes the text, lists the file with these options in each way that it can be read and
 // written, and checks that the listing gives the file back.
-fn expect_salvaged(text: Str, options: Str, expected: Str) {
+fn expect_listed_every_way(text: Str, options: Str, expected: Str) {
   with_tool(() => {
     expect run_command("tokenize -o a.prg", input: text) == CommandResult {}
     file = read_file_bytes("a.prg") else panic("a.prg is missing")
@@ -316,7 +316,7 @@ test "--salvage carries on after a line that lost a byte" with scenarios {
     .bytes 48 49
 
     """
-  expect_salvaged(
+  expect_listed_every_way(
     text,
     "--salvage",
     """
@@ -343,7 +343,7 @@ fn eight_lines(first: Int, keyword: Str) -> Text {
 test "damage with no run after it takes the rest of the file" with scenarios {
   says = eight_lines(30, "SAY")
   text = ".dialect magpie\n10 WIPE\n.damaged 00 14 86 C1 20 22 48 49 22\n{says}100 HALT\n120 WIPE\n.cut\n"
-  expect_salvaged(
+  expect_listed_every_way(
     text,
     "--salvage",
     """
@@ -378,7 +378,7 @@ test "--dialect finds the lines after a damaged signature" with scenarios {
     .end
 
     """
-  expect_salvaged(text, each("--dialect heron", "--salvage --dialect heron"), expected)
+  expect_listed_every_way(text, each("--dialect heron", "--salvage --dialect heron"), expected)
 }
 
 test "--dialect on a file with no lines" with scenarios {
@@ -391,7 +391,7 @@ test "--dialect on a file with no lines" with scenarios {
     ; note: the file stops before its end marker
 
     """
-  expect_salvaged(".dialect none\n.bytes 48 45 4C 4C 4F\n", "--dialect wren", expected)
+  expect_listed_every_way(".dialect none\n.bytes 48 45 4C 4C 4F\n", "--dialect wren", expected)
 }
 
 test "README.md's program with 65535 misleads salvage, and its rows can be salvaged"
@@ -422,7 +422,7 @@ test "a file that stops right after 65535 seems whole to salvage" with scenarios
 
     """
   text = ".dialect heron\n10 CLS\n.cut\n.bytes 00 14 08 A0 20 0E FF FF\n"
-  expect_salvaged(text, "--salvage", expected)
+  expect_listed_every_way(text, "--salvage", expected)
 }
 
 test "--salvage alone lists a file with no known signature as before" with scenarios {

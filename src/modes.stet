@@ -211,15 +211,15 @@ fn build_row(dialect: Dialect, keywords: [Keyword], mode: Mode) -> ([Role; 256],
   var roles = [Role.opaque; 256], next_modes = [Mode.code; 256]
   for byte in 0..256 {
     roles[byte] = role_of(dialect, keywords, mode, u8(byte))
-    next_modes[byte] = mode_after(dialect, keywords, mode, u8(byte))
+    next_modes[byte] = next_mode_of(dialect, keywords, mode, u8(byte))
   }
 
   (roles, next_modes)
 }
 
-fn mode_after(dialect: Dialect, keywords: [Keyword], mode: Mode, byte: u8) -> Mode {
+fn next_mode_of(dialect: Dialect, keywords: [Keyword], mode: Mode, byte: u8) -> Mode {
   match mode {
-    :code | :name => mode_after_code(dialect, keywords, byte)
+    :code | :name => next_mode_in_code(dialect, keywords, byte)
     :string => if byte == '"' { :code } else { :string }
     :remark => :remark
     :items => if byte == '"' { :item_string } else if byte == ':' { :code } else { :items }
@@ -229,7 +229,7 @@ fn mode_after(dialect: Dialect, keywords: [Keyword], mode: Mode, byte: u8) -> Mo
   }
 }
 
-fn mode_after_code(dialect: Dialect, keywords: [Keyword], byte: u8) -> Mode {
+fn next_mode_in_code(dialect: Dialect, keywords: [Keyword], byte: u8) -> Mode {
   if keywords.first_where(keyword => keyword.token == byte) is some(keyword) {
     if keyword.spelling == dialect.remark_keyword { return :remark }
     return if dialect.data_keyword() == keyword.spelling[..] { :items } else { :code }

@@ -1,8 +1,10 @@
 // Runs a conversion a piece at a time, so that memory doesn't grow with the input.
 import io
+import ./file_syntax { max_listing_line_size }
 
-// The most input that a converter may leave for its next turn.
-const max_held_over = 4096
+// The most input that a converter may leave for its next turn. `tokenize` needs the most, since it
+// holds a line of a listing until its end arrives.
+const max_held_over = max_listing_line_size
 
 pub trait Converter {
   type Failure

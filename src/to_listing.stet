@@ -2,7 +2,7 @@
 part proofs/to_listing
 
 import ./dialects { Dialect, signature_size }
-import ./file_syntax { Step, adds_comments, adds_lines, dialect_named, directive, hex_values }
+import ./file_syntax { Stage, Step, adds_comments, adds_lines, dialect_named, hex_values }
 import ./file_syntax {
   is_ascii_lines, is_tidy, more_lines, next_lines, one_comment, one_line, program_line, read_line,
 }
@@ -18,7 +18,8 @@ import ./tricks
 
 const bytes_per_row = 16
 
-type Stage = signature | lines(Dialect) | just_ended | raw_bytes
+// The section of the file that the next byte is in.
+type Section = signature | lines(Dialect) | just_ended | raw_bytes
 
 // A row of damage can't be listed until it's known whether the damage ends inside it.
 const salvage_window = bytes_per_row - 1 + salvage.lookahead
@@ -31,7 +32,7 @@ type Damage = absent | unnoted | noted
 
 pub type ToListing {
   salvage: Salvage,
-  stage: Stage = :signature,
+  section: Section = :signature,
   lister: Lister,
   last_number: u16?,
   damage: Damage = :absent,
@@ -45,8 +46,8 @@ pub fn ToListing.new(salvage: Salvage = :off) -> ToListing {
 }
 
 // How far the listing that's been written has got.
-pub spec fn ToListing.listing_stage(self) -> file_syntax.Stage {
-  match @stage {
+pub spec fn ToListing.listing_stage(self) -> Stage {
+  match @section {
     :signature => :start
     :lines(dialect) => :lines(dialect)
     :just_ended | :raw_bytes => :raw_bytes
@@ -78,7 +79,7 @@ pub ToListing is Converter {
 
     used = @list_input(rest, edit out, is_last: true)
     spec (listed, stage) = (out, @listing_stage())
-    if @stage is :lines(dialect) { @list_cut(dialect, rest[used..], edit out) }
+    if @section is :lines(dialect) { @list_cut(dialect, rest[used..], edit out) }
     proof next_lines(old out, listed, out, from, stage, :raw_bytes, rest, used, used)
     spec before = out
     list_rows(rest[used..], edit out)
@@ -90,27 +91,27 @@ pub ToListing is Converter {
 // where the input does.
 fn ToListing.list_input(edit self, input: [u8], edit out: List<u8>, is_last: Bool) -> Size {
   claim 0 <= input.size - result < salvage_window
-  claim if is_last { @stage != :signature }
+  claim if is_last { @section != :signature }
   claim if @salvage == :off or is_last {
     input.size - result < max_stored_line_size
-      and (@stage is not :lines(_) or is_cut_short(input[result..]))
+      and (@section is not :lines(_) or is_cut_short(input[result..]))
   }
 
   spec from = (old self).listing_stage()
   claim adds_lines(old out, out, from, @listing_stage(), input[..result])
 
   var used: Size = 0
-  if @stage == :signature and (is_last or input.size >= signature_size) {
+  if @section == :signature and (is_last or input.size >= signature_size) {
     used = @list_signature(input, edit out)
   }
 
-  if @stage is :lines(dialect) {
+  if @section is :lines(dialect) {
     spec (before, at) = (out, used)
     used += @list_lines(dialect, input[used..], offset_after(@offset, used), edit out, is_last)
     proof next_lines(old out, before, out, from, :lines(dialect), @listing_stage(), input, at, used)
   }
 
-  if @stage is :just_ended | :raw_bytes {
+  if @section is :just_ended | :raw_bytes {
     spec (before, at) = (out, used)
     used += @list_full_rows(input[used..], edit out)
     proof next_lines(old out, before, out, from, :raw_bytes, :raw_bytes, input, at, used)
@@ -124,7 +125,7 @@ fn offset_after(offset: Int, size: Size) -> Int {
 }
 
 fn ToListing.list_signature(edit self, input: [u8], edit out: List<u8>) -> Size {
-  claim result <= input.size and @stage is :lines(_) | :raw_bytes
+  claim result <= input.size and @section is :lines(_) | :raw_bytes
   claim adds_lines(old out, out, :start, @listing_stage(), input[..result])
 
   if @salvage is :as_dialect(chosen) and not input.starts_with(chosen.signature) {
@@ -139,12 +140,12 @@ fn ToListing.list_signature(edit self, input: [u8], edit out: List<u8>) -> Size 
 
   proof reads_dialect(dialect.name)
   out.extend(".dialect {dialect.name}\n")
-  @stage = :lines(dialect)
+  @section = :lines(dialect)
   signature_size
 }
 
 fn ToListing.list_lost_signature(edit self, dialect: Dialect, edit out: List<u8>) {
-  claim adds_lines(old out, out, :start, :lines(dialect), []) and @stage == :lines(dialect)
+  claim adds_lines(old out, out, :start, :lines(dialect), []) and @section == :lines(dialect)
 
   proof {
     reads_no_signature(dialect)
@@ -153,18 +154,18 @@ fn ToListing.list_lost_signature(edit self, dialect: Dialect, edit out: List<u8>
 
   out.extend(".dialect {dialect.name} no-signature\n")
   prove out == old out + no_signature_line(dialect) + ['\n']
-  write_note("the file doesn't start with {dialect.name}'s signature", edit out)
-  @stage = :lines(dialect)
+  write_file_note("the file doesn't start with {dialect.name}'s signature", edit out)
+  @section = :lines(dialect)
   @damage = :unnoted
 }
 
 fn ToListing.list_unknown_dialect(edit self, edit out: List<u8>) {
-  claim adds_lines(old out, out, :start, :raw_bytes, []) and @stage == :raw_bytes
+  claim adds_lines(old out, out, :start, :raw_bytes, []) and @section == :raw_bytes
 
   out.extend(".dialect none\n")
   prove adds_lines(old out, out, :start, :raw_bytes, [])
-  write_note("the file doesn't start with any dialect's signature", edit out)
-  @stage = :raw_bytes
+  write_file_note("the file doesn't start with any dialect's signature", edit out)
+  @section = :raw_bytes
 }
 
 // Lists the whole lines and the damage at the start of the input, and returns their size. The input
@@ -177,9 +178,9 @@ fn ToListing.list_lines(
   edit out: List<u8>,
   is_last: Bool,
 ) -> Size {
-  proved require @stage == :lines(dialect)
-  claim result <= input.size and (@stage == :just_ended or @stage == :lines(dialect))
-  claim if @stage != :just_ended {
+  proved require @section == :lines(dialect)
+  claim result <= input.size and (@section == :just_ended or @section == :lines(dialect))
+  claim if @section != :just_ended {
     input.size - result < salvage_window
       and (is_cut_short(input[result..]) or (@salvage != :off and not is_last))
   }
@@ -188,7 +189,7 @@ fn ToListing.list_lines(
 
   spec stage = @listing_stage()
   var used: Size = 0
-  while used < input.size and @stage != :just_ended {
+  while used < input.size and @section != :just_ended {
     // What's been written stands for the input that's been used.
     invariant adds_lines(old out, out, stage, @listing_stage(), input[..used])
 
@@ -216,13 +217,13 @@ inline fn ToListing.list_next(
   offset: Int,
   edit out: List<u8>,
 ) -> Size? {
-  proved require @stage == :lines(dialect) and not input.is_empty()
+  proved require @section == :lines(dialect) and not input.is_empty()
   claim if result is some(size) {
     1 <= size <= input.size
-      and (@stage == :just_ended or @stage == :lines(dialect))
+      and (@section == :just_ended or @section == :lines(dialect))
       and adds_lines(old out, out, :lines(dialect), @listing_stage(), input[..size])
   } else {
-    is_cut_short(input) and out == old out and @stage == :lines(dialect)
+    is_cut_short(input) and out == old out and @section == :lines(dialect)
   }
 
   if @salvage != :off and @list_damage(dialect, input, offset, edit out) is some(size) {
@@ -242,7 +243,7 @@ inline fn ToListing.list_next(
 
 fn ToListing.list_end(edit self, dialect: Dialect, edit out: List<u8>) {
   claim adds_lines(old out, out, :lines(dialect), :raw_bytes, [0xFF, 0xFF])
-    and @stage == :just_ended
+    and @section == :just_ended
 
   proof {
     reads_ending(dialect)
@@ -250,7 +251,7 @@ fn ToListing.list_end(edit self, dialect: Dialect, edit out: List<u8>) {
   }
 
   out.extend(".end\n")
-  @stage = :just_ended
+  @section = :just_ended
 }
 
 inline fn ToListing.list_whole_line(edit self, dialect: Dialect, line: Line, edit out: List<u8>) {
@@ -295,7 +296,10 @@ fn ToListing.list_damage(
     return none
   }
 
-  if @damage != :noted { write_note("damage starts at offset {offset}", edit out) }
+  if @damage != :noted {
+    write_file_note("damage starts at offset {offset}", edit out)
+  }
+
   @damage = :noted
 
   var size: Size = 1
@@ -342,12 +346,11 @@ fn ToListing.list_cut(edit self, dialect: Dialect, rest: [u8], edit out: List<u8
 
     tricks.write_notes(Tables.of(dialect), @lister, line, @last_number, edit out)
   } else {
-    write_note("the file stops before its end marker", edit out)
+    write_file_note("the file stops before its end marker", edit out)
   }
 }
 
-// A note about the file, and not about one of its lines.
-fn write_note(note: Str, edit out: List<u8>) {
+fn write_file_note(note: Str, edit out: List<u8>) {
   proved require is_printable(note) and note.size <= tricks.max_note_size
   claim adds_comments(old out, out)
 
@@ -357,13 +360,13 @@ fn write_note(note: Str, edit out: List<u8>) {
 // Lists the bytes that aren't in a line, apart from a last row that isn't full, and returns how
 // many.
 fn ToListing.list_full_rows(edit self, input: [u8], edit out: List<u8>) -> Size {
-  proved require @stage is :just_ended | :raw_bytes
-  claim 0 <= input.size - result < bytes_per_row and @stage is :just_ended | :raw_bytes
+  proved require @section is :just_ended | :raw_bytes
+  claim 0 <= input.size - result < bytes_per_row and @section is :just_ended | :raw_bytes
   claim adds_lines(old out, out, :raw_bytes, :raw_bytes, input[..result])
 
-  if @stage == :just_ended and not input.is_empty() {
-    write_note("there are bytes after the end of the program", edit out)
-    @stage = :raw_bytes
+  if @section == :just_ended and not input.is_empty() {
+    write_file_note("there are bytes after the end of the program", edit out)
+    @section = :raw_bytes
   }
 
   size = input.size - input.size % bytes_per_row
@@ -385,7 +388,7 @@ fn list_rows(bytes: [u8], edit out: List<u8>) {
 }
 
 // Whether a row of hex can start with this word at this stage of a listing.
-spec fn is_row_word(word: [u8], stage: file_syntax.Stage) -> Bool {
+spec fn is_row_word(word: [u8], stage: Stage) -> Bool {
   (word == ".bytes" and stage == :raw_bytes) or (word == ".damaged" and stage is :lines(_))
 }
 
@@ -393,7 +396,7 @@ spec fn is_row_word(word: [u8], stage: file_syntax.Stage) -> Bool {
 inline fn list_row(word: Str, row: [u8], edit out: List<u8>) {
   require 1 <= row.size <= bytes_per_row
   proved require word == ".bytes" or word == ".damaged"
-  claim every stage: file_syntax.Stage {
+  claim every stage: Stage {
     if is_row_word(word, stage) { adds_lines(old out, out, stage, stage, row) }
   }
 

@@ -9,7 +9,7 @@ import ./syntax { is_printable }
 const backspace = 0x08
 
 // With this, a note's line is never too long for `tokenize` to hold whole.
-pub const max_note_size = file_syntax.max_line_size - 64
+pub const max_note_size = file_syntax.max_listing_line_size - 64
 
 // The tricks that one byte can play. A line gets one note for each kind that it has.
 table Trick       | note: Str {
@@ -37,7 +37,7 @@ pub inline fn write_notes(
   }
 
   if line.is_out_of_order(last_number) {
-    write_note(line.number, "its number isn't above that of the line before", edit out)
+    write_line_note(line.number, "its number isn't above that of the line before", edit out)
   }
 }
 
@@ -50,7 +50,7 @@ fn note_body(tables: Tables, lister: Lister, line: Line, edit out: List<u8>) {
   false_numbers = note_false_numbers(tables, line, modes, edit out)
   note_byte_tricks(tables, line, modes, edit out)
   if lister.final_mode.depth() > 0 and not line.is_cut {
-    write_note(line.number, "it ends partway through a keyword or a number", edit out)
+    write_line_note(line.number, "it ends partway through a keyword or a number", edit out)
   }
 
   // The lister escapes each piece that typing would store differently. A false number is exactly
@@ -64,7 +64,7 @@ fn note_body(tables: Tables, lister: Lister, line: Line, edit out: List<u8>) {
   }
 
   if is_untypable {
-    write_note(line.number, "typing it in would store different bytes", edit out)
+    write_line_note(line.number, "typing it in would store different bytes", edit out)
   }
 }
 
@@ -85,10 +85,10 @@ inline fn note_false_numbers(
     at = next + skipped
     next = at + 1
     value = line.body.load_le16(at - 1)
-    if shown_numeral(line.body[..at - 2], modes[..at - 2]) is some(shown)
+    if numeral_on_screen(line.body[..at - 2], modes[..at - 2]) is some(shown)
         and not reads_as(shown, value) {
       note = "a number is shown as {shown.utf8_lossy()}, but its value is {value}"
-      write_note(line.number, note, edit out)
+      write_line_note(line.number, note, edit out)
       count += 1
     }
   }
@@ -111,7 +111,7 @@ inline fn note_byte_tricks(tables: Tables, line: Line, modes: [Mode], edit out: 
   for trick in Trick.all {
     if not found[Int(trick)] { continue }
     detail = if trick == :backspace { "|{screen_text(tables, line, modes)}|" } else { "" }
-    write_note(line.number, trick.note + detail, edit out)
+    write_line_note(line.number, trick.note + detail, edit out)
   }
 }
 
@@ -128,7 +128,7 @@ fn is_cut_line_untypable(
 
   // Lost bytes only bear on the last digits, and on any unfinished piece, which starts at `end`.
   end = body.size - final_mode.depth()
-  digits = shown_numeral(body[..end], modes[..end]) else []
+  digits = numeral_on_screen(body[..end], modes[..end]) else []
   embedded = if tables.numbers == :digits { none } else { leading_number(digits) }
   is_in_number = final_mode is :byte_value | :word_low | :word_high
 
@@ -149,7 +149,7 @@ fn is_cut_line_untypable(
   not number.value.le_bytes().starts_with(body[end + 1..])
 }
 
-pub fn write_note(number: u16, note: Str, edit out: List<u8>) {
+pub fn write_line_note(number: u16, note: Str, edit out: List<u8>) {
   proved require is_printable(note) and note.size <= max_note_size
   claim adds_comments(old out, out)
 
@@ -162,7 +162,7 @@ pub fn write_note(number: u16, note: Str, edit out: List<u8>) {
 
 // Finds the digits and points that the bytes end with, unless they're part of a name. To a reader
 // they're a number, even if the tokenizer wouldn't embed them.
-fn shown_numeral(bytes: [u8], modes: [Mode]) -> [u8]? {
+fn numeral_on_screen(bytes: [u8], modes: [Mode]) -> [u8]? {
   require modes.size == bytes.size
   claim if result is some(numeral) { is_printable(numeral) and numeral.size <= bytes.size }
 

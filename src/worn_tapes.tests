@@ -139,7 +139,7 @@ fn worn_file(edit rng: random.Rng, dialect: Dialect) -> List<u8> {
   file
 }
 
-fn expect_salvaged(dialect: Dialect, file: [u8], sizes: [Int]) {
+fn expect_listed_as_modeled(dialect: Dialect, file: [u8], sizes: [Int]) {
   text = listing(file, :as_dialect(dialect))
   expect text == expected_listing(dialect, file)
   expect listing(file, :as_dialect(dialect), sizes) == text
@@ -160,20 +160,20 @@ test "a worn file is listed as the model says, however it arrives, and comes bac
   var rng = random.new(u64(seed))
   dialect = Dialect.all[seed % 3]
   file = worn_file(edit rng, dialect)
-  expect_salvaged(dialect, file, List.filled(file.size, [1, 17, 1000][rng.below(3)]))
+  expect_listed_as_modeled(dialect, file, List.filled(file.size, [1, 17, 1000][rng.below(3)]))
 }
 
 test "so are any bytes" (dialect: Dialect, is_signed: Bool, bytes: List<u8>) {
   file = if is_signed { concat([dialect.signature, bytes]) } else { bytes }
-  expect_salvaged(dialect, file, List.filled(file.size, 1))
+  expect_listed_as_modeled(dialect, file, List.filled(file.size, 1))
 }
 
 test "so is every file of up to seven bytes that are 00, 01 or FF" {
   size = each(0..=7)
   for choice in 0..3.pow(size) {
     bytes = List.filled_by(size, at => [u8(0), 1, 0xFF][choice / 3.pow(at) % 3])
-    expect_salvaged(:wren, bytes, [1, 1, 1])
-    expect_salvaged(:wren, concat([Dialect.wren.signature, bytes]), [1, 1, 1])
+    expect_listed_as_modeled(:wren, bytes, [1, 1, 1])
+    expect_listed_as_modeled(:wren, concat([Dialect.wren.signature, bytes]), [1, 1, 1])
   }
 }
 
@@ -194,7 +194,7 @@ test "damage looks as far ahead from each byte of a row" {
     expect is_run(file, start + at) == (at == 0 or at == decoy.size)
   }
 
-  expect_salvaged(:wren, file, List.filled(file.size, 1))
+  expect_listed_as_modeled(:wren, file, List.filled(file.size, 1))
 }
 
 test "salvage never touches a sound file" (seed: u64, dialect: Dialect, after: List<u8>) {

@@ -76,7 +76,7 @@ proof fn reads_row(word: [u8], row: [u8], hex: [u8], shown: [u8]) {
   require every c in hex { c is ' ' | '0'..='9' | 'A'..='F' }, is_printable(shown)
 
   spec line = word + hex + "  ; |".bytes + shown + ['|']
-  claim every stage: file_syntax.Stage {
+  claim every stage: Stage {
     if is_row_word(word, stage) { read_line(stage, line) == Step { stage, bytes: row } }
   }
 
