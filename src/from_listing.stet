@@ -7,7 +7,7 @@ import ./line_ends { Cursor }
 import ./mistakes { BadListing, Mistake, Problem }
 import ./modes { Tables }
 import ./streaming { Converter }
-import ./tokenizer { BodyBuffer, tokenize }
+import ./tokenizer { BodyBuffer, blank_body, tokenize }
 
 pub type FromListing {
   pub readonly stage: Stage = :start,
@@ -15,9 +15,7 @@ pub type FromListing {
   body: BodyBuffer,
 }
 
-pub fn FromListing.new() -> FromListing {
-  FromListing { cursor: Cursor(), body: [0; layout.max_body_size + 8] }
-}
+pub fn FromListing.new() -> FromListing { FromListing { cursor: Cursor(), body: blank_body } }
 
 pub FromListing is Converter {
   fn feed(edit self, input: [u8], edit out: List<u8>) -> Size fails BadListing {

@@ -1,10 +1,10 @@
 import ./dialects { Dialect }
 import ./model { Part, Parts }
-import ./tokenizer { tokenize }
+import ./tokenizer { blank_body, tokenize }
 
 // Every line that a test lists is also tokenized again.
 fn listed(dialect: Dialect, body: [u8]) -> Text {
-  var lister = Lister(), restored = [u8(0); max_body_size + 8]
+  var lister = Lister(), restored = blank_body
   lister.list(Tables.of(dialect), body)
   size = tokenize(Tables.of(dialect), lister.line_text(), edit restored)
   expect restored[..size] == body

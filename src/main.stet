@@ -13,10 +13,10 @@ import ./to_listing { Salvage, ToListing }
 
 // Turns tokenized programs into listings, and listings back into the same bytes.
 type Command =
-  | list(file: cli.FileOrDash?, ListOptions)  // write a program file's listing
-  | tokenize(file: cli.FileOrDash?, Options)  // write a listing's program file
+  | list(file: cli.FileOrDash?, ListOptions)          // write a program file's listing
+  | tokenize(file: cli.FileOrDash?, TokenizeOptions)  // write a listing's program file
 
-data Options {
+data TokenizeOptions {
   out: cli.File?,  // write to this file, all or nothing, and not to standard output
 }
 
@@ -29,7 +29,25 @@ data ListOptions {
 
 Command is cli.Cli
 ListOptions is cli.Cli { out as "-o --out FILE", dialect as "--dialect NAME" }
-Options is cli.Cli { out as "-o --out FILE" }
+TokenizeOptions is cli.Cli { out as "-o --out FILE" }
+
+// The file that's read, or none for standard input.
+fn Command.input(self) -> cli.File? {
+  match self {
+    :list(file, _) | :tokenize(file, _) => file?.file()
+  }
+}
+
+// A path that leads to the input, even if that's standard input.
+fn Command.input_path(self) -> Path { @input()?.path() else "/dev/stdin" }
+
+// The file that's written, or none for standard output.
+fn Command.output(self) -> Path? {
+  match self {
+    :list(_, options) => options.out?.path()
+    :tokenize(_, options) => options.out?.path()
+  }
+}
 
 type OutputIsInput {}
 type InputIsLeftover {}
@@ -48,17 +66,12 @@ fn is_leftover(input: Path) -> Bool {
   file_trees.is_unfinished(path.cut_last('/').1 else path)
 }
 
-fn convert<C: Converter + Plain>(
-  take converter: C,
-  input: Path?,
-  output: Path?,
-  heading: [u8] = [],
-) {
-  source = input else "/dev/stdin"
-  if would_change_input(source, output else "/dev/stdout") { fail OutputIsInput {} }
-  if output is not none and is_leftover(source) { fail InputIsLeftover {} }
+fn convert<C: Converter + Plain>(command: Command, take converter: C, heading: [u8] = []) {
+  (input, output) = (command.input_path(), command.output())
+  if would_change_input(input, output else "/dev/stdout") { fail OutputIsInput {} }
+  if output is not none and is_leftover(input) { fail InputIsLeftover {} }
 
-  var reader = io.reader_or_stdin(input)
+  var reader = io.reader_or_stdin(command.input()?.path())
   io.save_or_print(output, write => streaming.convert(edit converter, edit reader, heading, write))
 }
 
@@ -71,22 +84,18 @@ fn label_of(file: cli.File?) -> List<u8> { label_line(file?.setting().exact_byte
 
 fn run(command: Command) {
   match command {
-    :list(file, options) => {
-      heading = if options.label { label_of(file?.file()) } else { List<u8>() }
-      convert(ToListing(salvage_of(options)), file?.path(), options.out?.path(), heading)
+    :list(_, options) => {
+      heading = if options.label { label_of(command.input()) } else { List<u8>() }
+      convert(command, ToListing(salvage_of(options)), heading)
     }
-    :tokenize(file, options) => convert(FromListing(), file?.path(), options.out?.path())
+    :tokenize(_, _) => convert(command, FromListing())
   }
 }
 
 // Returns the exit code, and prints the message unless that would put it in the input.
 fn report(command: Command, code: u8, message: LogLine) -> u8 {
-  input = match command {
-    :list(file, _) | :tokenize(file, _) => file?.path() else "/dev/stdin"
-  }
-
   // An input that can't be looked at is itself a failure to report.
-  is_silent = would_change_input(input, "/dev/stderr") catch _ { false }
+  is_silent = would_change_input(command.input_path(), "/dev/stderr") catch _ { false }
   if is_silent { code } else { io.report(code, "relist: {message}") }
 }
 

@@ -6,14 +6,18 @@ import ./modes { Mode, Tables, is_plain }
 import ./numbers { Number, leading_number }
 import ./syntax { Reading, bytes_of, first_escape, first_piece }
 
+const max_piece_size = 8
+
 pub type BodySize = Int where 0 <= it <= max_body_size
 
 // The spare bytes let a piece be stored whole before its size is looked at.
-pub type BodyBuffer = [u8; max_body_size + 8]
+const body_buffer_size = max_body_size + max_piece_size
+pub type BodyBuffer = [u8; body_buffer_size]
+pub const blank_body: BodyBuffer = [0; body_buffer_size]
 
 // The bytes, lowest first, that `text_size` characters of the listing stand for.
 data Piece { bytes: u64, size: PieceSize, text_size: Size }
-type PieceSize = Int where 1 <= it <= 8
+type PieceSize = Int where 1 <= it <= max_piece_size
 
 spec fn Piece.holds(self, bytes: [u8]) -> Bool {
   bytes.size == @size and every k in 0..@size { byte_of(@bytes, k) == bytes[k] }

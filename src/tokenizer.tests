@@ -1,7 +1,7 @@
 import ./dialects { Dialect }
 
 fn tokenized(dialect: Dialect, text: [u8]) -> List<u8> {
-  var body = [u8(0); max_body_size + 8]
+  var body = blank_body
   size = tokenize(Tables.of(dialect), text, edit body)
   copy body[..size]
 }
