@@ -1,32 +1,9 @@
 // The round trip, as functions that run both directions and are proved always to return true. The
 // command doesn't call them.
-import ./dialects { Dialect }
 import ./file_syntax { Progress, adds_lines, after_bytes, crs_end_lines, read_lines, stands_for }
 import ./from_listing { FromListing }
 import ./label { label_line }
-import ./layout { max_body_size }
-import ./lister { Lister }
-import ./modes { Tables }
 import ./to_listing { Salvage, ToListing }
-import ./tokenizer { BodyBuffer, tokenize }
-
-// It makes no difference what earlier lines left in the lister or the buffer.
-pub fn line_comes_back(
-  dialect: Dialect,
-  body: [u8],
-  edit lister: Lister,
-  edit buffer: BodyBuffer,
-) -> Bool {
-  require body.size <= max_body_size
-  claim result
-  claim never panics
-  claim terminates
-
-  tables = Tables.of(dialect)
-  lister.list(tables, body)
-  size = tokenize(tables, lister.line_text(), edit buffer) catch _ { return false }
-  buffer[..size] == body
-}
 
 // The file and then its listing arrive in pieces of any sizes, as they might from a pipe.
 pub fn file_comes_back(

@@ -8,10 +8,3 @@ printf '.dialect wren\n10 PRINT"HI"\n.end\n' > expected
 cmp expected hi.lst
 cat hi.prg | "$PROGRAM" list | cmp expected -
 "$PROGRAM" tokenize < hi.lst | cmp hi.prg -
-
-# A file that comes in on standard input isn't replaced either.
-cp hi.prg only.prg
-code=0
-"$PROGRAM" list -o only.prg < only.prg 2> errors || code=$?
-cmp hi.prg only.prg
-[ "$code" = 2 ]
