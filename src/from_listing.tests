@@ -1,9 +1,9 @@
-import ./pieces { convert_in_large_pieces, convert_in_pieces }
+import ./pieces { Outcome, byte_by_byte, file_of, outcome_of }
 
 // Reads the listing whole and then in small pieces, which has to make no difference.
 fn restored(listing: [u8]) -> List<u8> {
-  file = convert_in_pieces(FromListing(), listing)
-  expect convert_in_pieces(FromListing(), listing, List.filled(listing.size, u8(1))) == file
+  file = file_of(listing)
+  expect file_of(listing, byte_by_byte(listing)) == file
   file
 }
 
@@ -32,9 +32,9 @@ test "no-signature chooses a dialect and stores no bytes" {
   expect restored(".dialect\twren \t no-signature ; lost\n1 PRINT\n.cut") == [0, 1, 1, 0x95]
   expect restored(".dialect magpie no-signature\n.cut").is_empty()
 
-  expect mistake_in(".dialect none no-signature") == (1, 1, :no_signature_for_none)
+  expect outcome_of(".dialect none no-signature") == :mistake(1, 1, :no_signature_for_none)
   operands = each("no-signature", "emu no-signature", "wren signature", "wren no-signature 1")
-  expect mistake_in(".dialect {operands}\n.end") == (1, 1, :unknown_dialect)
+  expect outcome_of(".dialect {operands}\n.end") == :mistake(1, 1, :unknown_dialect)
 }
 
 test "a semicolon in a program line isn't a comment" {
@@ -55,45 +55,40 @@ test "a comment can be of any length" {
   expect restored("\u{FEFF}{comment}\n.dialect wren\n{comment}\n.end\n{comment}") == empty_program
 }
 
-fn mistake_in(listing: [u8]) -> (Int, Int, Problem)? {
-  _ = restored(listing) catch bad { return (bad.line, bad.column, bad.problem) }
-  none
-}
-
-test mistake_in {
-  ""                             => (1, 1, :no_dialect)
-  "10 END"                       => (1, 1, :no_dialect)
-  ".end"                         => (1, 1, :no_dialect)
-  "; nothing\n"                  => (2, 1, :no_dialect)
-  ".bytes 00"                    => (1, 1, :no_dialect)
-  ".dialect none\n.dialect wren" => (2, 1, :second_dialect)
-  ".dialect wren\n.cut 1"        => (2, 1, :unknown_line)
-  ".dialect wren\n\u{FEFF}.end"  => (2, 1, :unknown_line)
-  ".dialect emu"                 => (1, 1, :unknown_dialect)
-  ".dialect wren\n.dialect wren" => (2, 1, :second_dialect)
-  ".dialect wren\n10 END\n"      => (3, 1, :no_end)
-  ".dialect wren\n65535 END"     => (2, 1, :bad_line_number)
-  ".dialect wren\n10END"         => (2, 1, :bad_line_number)
-  ".dialect wren\n 10 END"       => (2, 1, :unknown_line)
-  ".dialect wren\n.end 1"        => (2, 1, :unknown_line)
-  ".dialect wren\n10 A\tB"       => (2, 5, :unprintable)
-  ".dialect wren\n10 A\rB"       => (2, 5, :stray_cr)
-  ".dialect wren\n10 A\r"        => (2, 6, :no_end)
-  ".dialect wren\n.bytes 00"     => (2, 1, :bytes_before_end)
-  ".dialect wren\n.end\n10 END"  => (3, 1, :line_after_end)
-  ".dialect wren\n.cut\n.end"    => (3, 1, :line_after_end)
-  ".dialect none\n.bytes 0"      => (2, 1, :bad_hex)
-  ".dialect none\n.bytes +1"     => (2, 1, :bad_hex)
-  ".dialect none\n.bytes 0011"   => (2, 1, :bad_hex)
+test outcome_of {
+  ""                             => :mistake(1, 1, :no_dialect)
+  "10 END"                       => :mistake(1, 1, :no_dialect)
+  ".end"                         => :mistake(1, 1, :no_dialect)
+  "; nothing\n"                  => :mistake(2, 1, :no_dialect)
+  ".bytes 00"                    => :mistake(1, 1, :no_dialect)
+  ".dialect none\n.dialect wren" => :mistake(2, 1, :second_dialect)
+  ".dialect wren\n.cut 1"        => :mistake(2, 1, :unknown_line)
+  ".dialect wren\n\u{FEFF}.end"  => :mistake(2, 1, :unknown_line)
+  ".dialect emu"                 => :mistake(1, 1, :unknown_dialect)
+  ".dialect wren\n.dialect wren" => :mistake(2, 1, :second_dialect)
+  ".dialect wren\n10 END\n"      => :mistake(3, 1, :no_end)
+  ".dialect wren\n65535 END"     => :mistake(2, 1, :bad_line_number)
+  ".dialect wren\n10END"         => :mistake(2, 1, :bad_line_number)
+  ".dialect wren\n 10 END"       => :mistake(2, 1, :unknown_line)
+  ".dialect wren\n.end 1"        => :mistake(2, 1, :unknown_line)
+  ".dialect wren\n10 A\tB"       => :mistake(2, 5, :unprintable)
+  ".dialect wren\n10 A\rB"       => :mistake(2, 5, :stray_cr)
+  ".dialect wren\n10 A\r"        => :mistake(2, 6, :no_end)
+  ".dialect wren\n.bytes 00"     => :mistake(2, 1, :bytes_before_end)
+  ".dialect wren\n.end\n10 END"  => :mistake(3, 1, :line_after_end)
+  ".dialect wren\n.cut\n.end"    => :mistake(3, 1, :line_after_end)
+  ".dialect none\n.bytes 0"      => :mistake(2, 1, :bad_hex)
+  ".dialect none\n.bytes +1"     => :mistake(2, 1, :bad_hex)
+  ".dialect none\n.bytes 0011"   => :mistake(2, 1, :bad_hex)
 }
 
 test "a .damaged row is a mistake anywhere but among a dialect's lines" {
-  expect mistake_in(".damaged 41") == (1, 1, :no_dialect)
-  expect mistake_in(".dialect none\n.damaged 41") == (2, 1, :line_after_end)
-  expect mistake_in(".dialect wren\n10 CLS\n.end\n.damaged 41\n") == (4, 1, :line_after_end)
-  expect mistake_in(".dialect wren\n.cut\n.damaged 41") == (3, 1, :line_after_end)
-  expect mistake_in(".dialect wren\n.damaged 4\n.end") == (2, 1, :bad_hex)
-  expect mistake_in(".dialect wren\n.damaged FF FF\n") == (3, 1, :no_end)
+  expect outcome_of(".damaged 41") == :mistake(1, 1, :no_dialect)
+  expect outcome_of(".dialect none\n.damaged 41") == :mistake(2, 1, :line_after_end)
+  expect outcome_of(".dialect wren\n10 CLS\n.end\n.damaged 41\n") == :mistake(4, 1, :line_after_end)
+  expect outcome_of(".dialect wren\n.cut\n.damaged 41") == :mistake(3, 1, :line_after_end)
+  expect outcome_of(".dialect wren\n.damaged 4\n.end") == :mistake(2, 1, :bad_hex)
+  expect outcome_of(".dialect wren\n.damaged FF FF\n") == :mistake(3, 1, :no_end)
 }
 
 test "a listing that stops in a .bytes row is refused, after the row's last byte" {
@@ -106,16 +101,16 @@ test "a listing that stops in a .bytes row is refused, after the row's last byte
     ".bytes 48 45 ; |HE|",
     ".bytes".pad_end(4095),
   )
-  expect mistake_in(head + row) == (line, row.size + 1, :unfinished_row)
+  expect outcome_of(head + row) == :mistake(line, row.size + 1, :unfinished_row)
   expect restored(head + row + "\r") == restored(head + row + "\n")
 }
 
 test "any other mistake in that row is reported instead" {
-  expect mistake_in(".dialect none\n.bytes 48 4") == (2, 1, :bad_hex)
-  expect mistake_in(".dialect none\n.byte") == (2, 1, :unknown_line)
-  expect mistake_in(".dialect none\n.bytes 48\r45") == (2, 10, :stray_cr)
-  expect mistake_in(".dialect none\n" + ".bytes".pad_end(4097)) == (2, 4097, :line_too_long)
-  expect mistake_in("\u{FEFF}.bytes 48") == (1, 1, :no_dialect)
+  expect outcome_of(".dialect none\n.bytes 48 4") == :mistake(2, 1, :bad_hex)
+  expect outcome_of(".dialect none\n.byte") == :mistake(2, 1, :unknown_line)
+  expect outcome_of(".dialect none\n.bytes 48\r45") == :mistake(2, 10, :stray_cr)
+  expect outcome_of(".dialect none\n" + ".bytes".pad_end(4097)) == :mistake(2, 4097, :line_too_long)
+  expect outcome_of("\u{FEFF}.bytes 48") == :mistake(1, 1, :no_dialect)
 }
 
 test "other last lines need no line end, even if a piece of one looks like a row" {
@@ -132,12 +127,13 @@ test "a line that's too long is refused before its end arrives" {
     ..,
   }
 
-  expect mistake_in(".dialect none\n.bytes{" 00".repeat(1364)}\n") == (2, 4097, :line_too_long)
+  expect outcome_of(".dialect none\n.bytes{" 00".repeat(1364)}\n")
+    == :mistake(2, 4097, :line_too_long)
   expect restored(".dialect none\n.bytes {" 00".repeat(1363)}\n").size == 1363
 }
 
 test "a listing that stops in a long comment is reported at the limit of a line" {
-  expect mistake_in(".dialect wren\n;" + "x".repeat(4999)) == (2, 4097, :no_end)
+  expect outcome_of(".dialect wren\n;" + "x".repeat(4999)) == :mistake(2, 4097, :no_end)
 }
 
 table Line     | text: Str {
@@ -153,28 +149,19 @@ table Line     | text: Str {
 type Padding = Int where 0 <= it <= 9
 type Lines = List<(Line, Padding)> where it.size <= 5
 
-fn mistake_in_pieces(listing: [u8], sizes: [u8]) -> BadListing? {
-  _ = convert_in_pieces(FromListing(), listing, sizes) catch bad { return bad }
-  none
-}
-
 test "a mistake's place doesn't depend on how the listing arrives" (lines: Lines, size: u8) {
   texts = lines.map(((line, padding)) => line.text + " ".repeat(1000 * padding))
   listing = texts.join("\n")
-  mistake = mistake_in_pieces(listing, [])
-  expect mistake_in_pieces(listing, List.filled(listing.size / 128, size | 128)) == mistake
-  if mistake is some(bad) and bad.problem == :no_end {
-    expect (bad.line, bad.column) == (texts.size, min(texts[texts.size - 1].size, 4096) + 1)
+  outcome = outcome_of(listing)
+  expect outcome_of(listing, List.filled(listing.size / 128, Int(size | 128))) == outcome
+  if outcome is :mistake(line, column, :no_end) {
+    expect (line, column) == (texts.size, min(texts[texts.size - 1].size, 4096) + 1)
   }
 }
 
-type Outcome = file(List<u8>) | stray_cr(line: Int, column: Int) | other(BadListing)
-
-fn outcome_of(listing: [u8], sizes: [Int] = []) -> Outcome {
-  :file(convert_in_large_pieces(FromListing(), listing, sizes) catch bad {
-    is_about_cr = "{bad.problem.message}".contains("carriage return")
-    return if is_about_cr { :stray_cr(bad.line, bad.column) } else { :other(bad) }
-  })
+test "only a stray CR's message has the words \"carriage return\"" {
+  problem = each(Problem.all)
+  expect "{problem.message}".contains("carriage return") == (problem == :stray_cr)
 }
 
 // README.md's rules for a CR. Where they find no mistake, the listing reads as if it had no CR,
@@ -183,16 +170,14 @@ fn expected_outcome(listing: [u8]) -> Outcome {
   ends_row = listing.ends_with("\r") and listing.cut_last('\n').1?.starts_with(".bytes") == true
   without_crs = outcome_of(concat([listing.replace("\r", ""), if ends_row { "\n" } else { "" }]))
   for index, line in listing.split('\n').list() {
-    if without_crs is :other(bad) and bad.line <= index { break }
+    if without_crs is :mistake(earlier, _, _) and earlier <= index { break }
     is_comment = line.starts_with(";") or (index == 0 and line.starts_with("\u{FEFF};"))
     is_too_long = line.size > 4096 and not is_comment
     if line.find('\r') is some(at) and at != line.size - 1 and (at < 4096 or not is_too_long) {
-      return :stray_cr(index + 1, min(at + 1, 4097))
+      return :mistake(index + 1, min(at + 1, 4097), :stray_cr)
     }
 
-    if is_too_long {
-      return :other(BadListing { line: index + 1, column: 4097, problem: :line_too_long })
-    }
+    if is_too_long { return :mistake(index + 1, 4097, :line_too_long) }
   }
 
   without_crs
@@ -232,6 +217,11 @@ test "a CR either ends its line or is reported, wherever it is and however it ar
   }
 }
 
+fn is_accepted(listing: [u8]) -> Bool {
+  _ = restored(listing) catch _ { return false }
+  true
+}
+
 // README.md's order of lines is .dialect, numbered lines and .damaged, .end or .cut, and then
 // .bytes.
 test "every other order of up to four lines is refused" {
@@ -249,7 +239,7 @@ test "every other order of up to four lines is refused" {
     }
 
     listing = lines.join("\n")
-    expect (mistake_in(listing + "\n") is none) == is_in_order
-    expect (mistake_in(listing) is none) == (is_in_order and not listing.ends_with(".bytes 00"))
+    expect is_accepted(listing + "\n") == is_in_order
+    expect is_accepted(listing) == (is_in_order and not listing.ends_with(".bytes 00"))
   }
 }

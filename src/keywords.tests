@@ -2,9 +2,7 @@
 // They're written out here, and not taken from src/dialects.stet, so that a change there is
 // noticed. A new keyword gets a new entry. Never change one that's here.
 import ./dialects { Dialect, Keyword, Spelling }
-import ./from_listing { FromListing }
-import ./pieces { convert_in_pieces }
-import ./to_listing { ToListing }
+import ./pieces { file_of, listing_of }
 
 const wren = """
   80 END,        81 FOR,        82 NEXT,       83 DATA,       84 INPUT,      85 DIM,
@@ -73,7 +71,7 @@ test "old files are listed as they were, and old listings give the same bytes" {
     body = token_bytes(keyword)
     file = concat([[0xB1, 0x2D, letter, 0, 10, u8(body.size)], body, [0xFF, 0xFF]])
     listing = ".dialect {name}\n10 {keyword.spelling}\n.end\n"
-    expect convert_in_pieces(ToListing(), file) == listing.bytes
-    expect convert_in_pieces(FromListing(), listing) == file
+    expect listing_of(file) == listing
+    expect file_of(listing) == file
   }
 }

@@ -1,16 +1,14 @@
 // Whole files, through both conversions.
 import ./dialects { Dialect }
-import ./from_listing { FromListing }
 import ./model { Parts }
-import ./pieces { convert_in_pieces }
-import ./to_listing { ToListing }
+import ./pieces { Sizes, file_of, listing_of }
 
-fn expect_round_trip(file: [u8], sizes: [u8] = []) {
-  listing = convert_in_pieces(ToListing(), file, sizes)
-  expect listing == convert_in_pieces(ToListing(), file)
-  expect listing.all(c => c is ' '..='~' | '\n')
-  expect convert_in_pieces(FromListing(), listing, sizes) == file
-  expect convert_in_pieces(FromListing(), listing.replace("\n", "\r\n"), sizes) == file
+fn expect_round_trip(file: [u8], sizes: [Int] = []) {
+  listing = listing_of(file, sizes: sizes)
+  expect listing == listing_of(file)
+  expect listing.bytes.all(c => c is ' '..='~' | '\n')
+  expect file_of(listing, sizes) == file
+  expect file_of(listing.replace("\n", "\r\n"), sizes) == file
 }
 
 fn program(dialect: Dialect, lines: [(u16, Parts)]) -> List<u8> {
@@ -25,7 +23,7 @@ fn program(dialect: Dialect, lines: [(u16, Parts)]) -> List<u8> {
   file + [0xFF, 0xFF]
 }
 
-test "any bytes come back" (dialect: Dialect?, bytes: List<u8>, sizes: List<u8>) {
+test "any bytes come back" (dialect: Dialect?, bytes: List<u8>, sizes: Sizes) {
   signature = if dialect is some(known) { concat([known.signature]) } else { List<u8>() }
   expect_round_trip(signature + bytes, sizes)
 }
@@ -35,7 +33,7 @@ test "an odd program comes back, with bytes added or cut off" (
   lines: List<(u16, Parts)>,
   added: List<u8>,
   cut: u8,
-  sizes: List<u8>,
+  sizes: Sizes,
 ) {
   file = program(dialect, lines)
   expect_round_trip(file + added, sizes)
@@ -57,14 +55,14 @@ test "a listing that's cut anywhere is refused, or has only lost whole rows" (
   dialect: Dialect?,
   tail: Tail,
   has_crs: Bool,
-  sizes: List<u8>,
+  sizes: Sizes,
 ) {
   head = if dialect is some(known) { program(known, []) } else { List<u8>() }
   file = concat([head, "?", tail])
-  whole = convert_in_pieces(ToListing(), file).replace("\n", if has_crs { "\r\n" } else { "\n" })
+  whole = listing_of(file).replace("\n", if has_crs { "\r\n" } else { "\n" })
   for size in 0..=whole.size {
     listing = whole[..size]
-    back = convert_in_pieces(FromListing(), listing, sizes) catch _ { continue }
+    back = file_of(listing, sizes) catch _ { continue }
     rows = listing.split('\n').filter(line => line.starts_with(".bytes"))
     expect rows.all(row => whole.split('\n').has(row))
     expect back == file.first_items(head.size + 16 * rows.size)
@@ -74,7 +72,7 @@ test "a listing that's cut anywhere is refused, or has only lost whole rows" (
 const cave: [u8] = embed "../samples/cave.lst"
 
 test "README.md's sample is listed as it shows" {
-  file = convert_in_pieces(FromListing(), cave)
-  expect convert_in_pieces(ToListing(), file) == cave
+  file = file_of(cave)
+  expect listing_of(file).bytes == cave
   expect_round_trip(file)
 }

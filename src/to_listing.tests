@@ -1,7 +1,5 @@
 import ./model { Parts }
-import ./pieces { convert_in_pieces }
-
-fn listing(file: [u8]) -> Text { convert_in_pieces(ToListing(), file).utf8_lossy() }
+import ./pieces { byte_by_byte, listing_of }
 
 const program: [u8] = [
   0xB1, 0x2D, 'W',
@@ -12,11 +10,11 @@ const program: [u8] = [
 ]
 
 test "a whole program" {
-  expect listing(program) == ".dialect wren\n10 PRINT\"HI\"\n256\n65534  END\n.end\n"
+  expect listing_of(program) == ".dialect wren\n10 PRINT\"HI\"\n256\n65534  END\n.end\n"
 }
 
 test "notes follow their line" {
-  expect listing([0xB1, 0x2D, 'W', 0, 0, 1, 7, 0, 9, 0, 0, 9, 0, 0, 1, 0, 0, 2, 0, 0xFF, 0xFF])
+  expect listing_of([0xB1, 0x2D, 'W', 0, 0, 1, 7, 0, 9, 0, 0, 9, 0, 0, 1, 0, 0, 2, 0, 0xFF, 0xFF])
     == """
       .dialect wren
       0 \{$07}
@@ -33,7 +31,7 @@ test "notes follow their line" {
 }
 
 test "bytes after the end are kept" {
-  expect listing(concat([[0xB1, 0x2D, 'H', 0xFF, 0xFF], "GREETINGS TO ADA\n"])) == """
+  expect listing_of(concat([[0xB1, 0x2D, 'H', 0xFF, 0xFF], "GREETINGS TO ADA\n"])) == """
     .dialect heron
     .end
     ; note: there are bytes after the end of the program
@@ -44,19 +42,19 @@ test "bytes after the end are kept" {
 }
 
 test "a file that's cut short" {
-  expect listing(program[..9]) == """
+  expect listing_of(program[..9]) == """
     .dialect wren
     .cut
     ; note: the file stops in this line: 10 PRINT"H
     .bytes 00 0A 05 95 22 48                                ; |...."H|
 
     """
-  expect listing(program[..11])
+  expect listing_of(program[..11])
     == ".dialect wren\n10 PRINT\"HI\"\n.cut\n; note: the file stops before its end marker\n"
 }
 
 test "a line that's cut short gets the notes on its tricks" {
-  expect listing([0xB1, 0x2D, 'W', 0, 20, 0, 0, 10, 9, 0x80, 8, 8, 8, 'H', 'I']) == """
+  expect listing_of([0xB1, 0x2D, 'W', 0, 20, 0, 0, 10, 9, 0x80, 8, 8, 8, 'H', 'I']) == """
     .dialect wren
     20
     .cut
@@ -70,20 +68,20 @@ test "a line that's cut short gets the notes on its tricks" {
 
 test "a file that isn't a program" {
   header = ".dialect none\n; note: the file doesn't start with any dialect's signature\n"
-  expect listing([]) == header
-  expect listing([0xB1, 0x2D]) == header + ".bytes B1 2D".pad_end(56) + "; |.-|\n"
-  expect listing([0xB1, 0x2D, 'X']) == header + ".bytes B1 2D 58".pad_end(56) + "; |.-X|\n"
+  expect listing_of([]) == header
+  expect listing_of([0xB1, 0x2D]) == header + ".bytes B1 2D".pad_end(56) + "; |.-|\n"
+  expect listing_of([0xB1, 0x2D, 'X']) == header + ".bytes B1 2D 58".pad_end(56) + "; |.-X|\n"
 }
 
 test "it doesn't matter how the input arrives" {
   file = (program + List.filled(40, u8('x')))[..each(0..program.size + 40)]
-  expect convert_in_pieces(ToListing(), file, List.filled(file.size, u8(1))) == listing(file).bytes
+  expect listing_of(file, sizes: byte_by_byte(file)) == listing_of(file)
 }
 
 test "a row shows each printable byte as itself" {
   for byte in 0..256 {
     shown = if 32 <= byte <= 126 { Char(u8(byte)) } else { '.' }
-    expect listing([u8(byte)]).ends_with("; |{shown}|\n")
+    expect listing_of([u8(byte)]).ends_with("; |{shown}|\n")
   }
 }
 
@@ -91,7 +89,7 @@ test "a row shows each printable byte as itself" {
 fn line_after(dialect: Dialect, earlier: [u8], body: [u8]) -> Text {
   file =
     concat([dialect.signature, [0, 10, u8(earlier.size)], earlier, [0, 20, u8(body.size)], body])
-  listing(file).cut_text("\n20").1 else panic("line 20 is missing")
+  listing_of(file).cut_text("\n20").1 else panic("line 20 is missing")
 }
 
 test "a line's text and notes don't depend on the line before" (
@@ -111,7 +109,7 @@ const untypable = "typing it in would store different bytes"
 // The notes on the second of two lines numbered 10, which lacks its last `missing` bytes.
 fn second_notes(dialect: Dialect, body: [u8], missing: Int) -> List<Text> {
   file = concat([dialect.signature, [0, 10, 0, 0, 10, u8(body.size + missing)], body])
-  listing(file)
+  listing_of(file)
     .lines()
     .filter_map(line => line.strip_prefix("; note on line 10: ").map(note => copy note))
 }
@@ -155,7 +153,7 @@ test "digits that a file stops in don't excuse the rest of their line" {
 // What follows `.cut`, for a file that stops in line 10, with only these of its six bytes.
 fn cut_line(dialect: Dialect, body: [u8]) -> List<Text> {
   file = concat([dialect.signature, [0, 10, 6], body])
-  listing(file).lines()[2..].map(line => copy line)
+  listing_of(file).lines()[2..].map(line => copy line)
 }
 
 test "a line that stops in a number that nobody could have typed gets a note" {
@@ -176,19 +174,15 @@ test "there's no note if the lost bytes could have made the number ordinary" {
   expect cut_line(:magpie, [0xC1, ' ', '3', 0x0E, 3]).size == 2
 }
 
-fn listing_as(dialect: Dialect, file: [u8]) -> Text {
-  convert_in_pieces(ToListing(:as_dialect(dialect)), file).utf8_lossy()
-}
-
 const no_heron =
   ".dialect heron no-signature\n; note: the file doesn't start with heron's signature\n"
 
 test "a chosen dialect changes nothing more if the file has its signature" {
-  expect listing_as(:wren, program) == listing(program)
+  expect listing_of(program, :as_dialect(:wren)) == listing_of(program)
 }
 
 test "another dialect's signature is damage" {
-  expect listing_as(:heron, [0xB1, 0x2D, 'W', 0, 10, 1, 0x80, 0xFF, 0xFF])
+  expect listing_of([0xB1, 0x2D, 'W', 0, 10, 1, 0x80, 0xFF, 0xFF], :as_dialect(:heron))
     == no_heron
       + "; note: damage starts at offset 0\n"
       + ".damaged B1 2D 57".pad_end(58)
@@ -196,7 +190,9 @@ test "another dialect's signature is damage" {
 }
 
 test "damage with no bytes gets no note" {
-  expect listing_as(:heron, [0, 10, 1, 0x80, 0xFF, 0xFF]) == no_heron + "10 PRINT\n.end\n"
-  expect listing_as(:heron, [0xFF, 0xFF]) == no_heron + ".end\n"
-  expect listing_as(:heron, []) == no_heron + ".cut\n; note: the file stops before its end marker\n"
+  expect listing_of([0, 10, 1, 0x80, 0xFF, 0xFF], :as_dialect(:heron))
+    == no_heron + "10 PRINT\n.end\n"
+  expect listing_of([0xFF, 0xFF], :as_dialect(:heron)) == no_heron + ".end\n"
+  expect listing_of([], :as_dialect(:heron))
+    == no_heron + ".cut\n; note: the file stops before its end marker\n"
 }

@@ -2,9 +2,7 @@
 // model sees the whole file, and gets the text and notes of its lines from `list` with no option.
 import random
 import ./dialects { Dialect }
-import ./from_listing { FromListing }
-import ./pieces { convert_in_large_pieces, convert_in_pieces }
-import ./to_listing { Salvage, ToListing }
+import ./pieces { byte_by_byte, file_of, listing_of }
 
 const end: [u8] = [0xFF, 0xFF]
 
@@ -63,14 +61,10 @@ fn damage_text(file: [u8], start: Int, stop: Int) -> Text {
   text
 }
 
-fn listing(file: [u8], salvage: Salvage = :off, sizes: [Int] = []) -> Text {
-  convert_in_large_pieces(ToListing(salvage), file, sizes).utf8_lossy()
-}
-
 // What `list` writes for these bytes of a file, if the last line that it listed was `previous`.
 fn listing_after(dialect: Dialect, previous: [u8], bytes: [u8]) -> Text {
   head = concat([dialect.signature, previous])
-  listing(head + bytes)[listing(head + end).size - ".end\n".size..]
+  listing_of(head + bytes)[listing_of(head + end).size - ".end\n".size..]
 }
 
 fn expected_listing(dialect: Dialect, file: [u8]) -> Text {
@@ -140,19 +134,19 @@ fn worn_file(edit rng: random.Rng, dialect: Dialect) -> List<u8> {
 }
 
 fn expect_listed_as_modeled(dialect: Dialect, file: [u8], sizes: [Int]) {
-  text = listing(file, :as_dialect(dialect))
+  text = listing_of(file, :as_dialect(dialect))
   expect text == expected_listing(dialect, file)
-  expect listing(file, :as_dialect(dialect), sizes) == text
-  expect convert_in_pieces(FromListing(), text) == file
-  expect convert_in_pieces(FromListing(), text.replace("\n", "\r\n")) == file
+  expect listing_of(file, :as_dialect(dialect), sizes) == text
+  expect file_of(text) == file
+  expect file_of(text.replace("\n", "\r\n")) == file
 
   alone = match Dialect.of_signature(file) {
     some(own) => if own == dialect { text } else { expected_listing(own, file) }
-    none => listing(file)
+    none => listing_of(file)
   }
 
-  expect listing(file, :on, sizes) == alone
-  expect convert_in_pieces(FromListing(), alone) == file
+  expect listing_of(file, :on, sizes) == alone
+  expect file_of(alone) == file
 }
 
 test "a worn file is listed as the model says, however it arrives, and comes back" {
@@ -165,7 +159,7 @@ test "a worn file is listed as the model says, however it arrives, and comes bac
 
 test "so are any bytes" (dialect: Dialect, is_signed: Bool, bytes: List<u8>) {
   file = if is_signed { concat([dialect.signature, bytes]) } else { bytes }
-  expect_listed_as_modeled(dialect, file, List.filled(file.size, 1))
+  expect_listed_as_modeled(dialect, file, byte_by_byte(file))
 }
 
 test "so is every file of up to seven bytes that are 00, 01 or FF" {
@@ -194,13 +188,13 @@ test "damage looks as far ahead from each byte of a row" {
     expect is_run(file, start + at) == (at == 0 or at == decoy.size)
   }
 
-  expect_listed_as_modeled(:wren, file, List.filled(file.size, 1))
+  expect_listed_as_modeled(:wren, file, byte_by_byte(file))
 }
 
 test "salvage never touches a sound file" (seed: u64, dialect: Dialect, after: List<u8>) {
   var rng = random.new(seed)
   file = concat([dialect.signature, sound_lines(edit rng), end, after])
   sizes = List.filled(file.size, 1 + rng.below(300))
-  expect listing(file, :on, sizes) == listing(file)
-  expect listing(file, :as_dialect(dialect), sizes) == listing(file)
+  expect listing_of(file, :on, sizes) == listing_of(file)
+  expect listing_of(file, :as_dialect(dialect), sizes) == listing_of(file)
 }
