@@ -1,6 +1,7 @@
 // These tests run the real main on a simulated machine.
 import server/scenarios { CommandResult, check_all_or_nothing, read_file, read_file_bytes }
 import server/scenarios { becomes_true, run_command, start_command, wait, write_file }
+import ./files { line_bytes }
 
 const program: [u8] = [0xB1, 0x2D, 'W', 0, 10, 5, 0x95, '"', 0x95, 'I', '"', 0xFF, 0xFF]
 const listing = """
@@ -196,7 +197,7 @@ test "a file that ends anywhere comes back through the command" with scenarios {
 }
 
 test "the most that can be held over is still converted when the input ends" with scenarios {
-  file = concat([program[..3], [0, 10, 255], "X".repeat(254)])
+  file = concat([program[..3], line_bytes(10, "X".repeat(254), missing: 1)])
   last_line = ".bytes" + " 2A".repeat(1363) + "\r"
   with_tool(() => {
     expect run_command("list -o out.lst", input: file) == CommandResult {}
@@ -263,14 +264,14 @@ test "a reader that goes away ends the tool with 141" with scenarios {
 
 // If output were held until the input ends, memory would grow with the input.
 test "output keeps up with input that hasn't ended" with scenarios {
-  line: [u8] = concat([[0, 10, 255], List.filled(255, u8('X'))])
+  line = line_bytes(10, "X".repeat(255))
   text = "10 {"X".repeat(255)}\n"
   (command, head, piece) = each(
-    ("list", concat([program[..3]]), concat([line])),
-    ("list --salvage", concat([program[..3]]), concat([line])),
-    ("list --label", concat([program[..3]]), concat([line])),
-    ("list --dialect wren", concat(["not a program"]), concat([line])),
-    ("list", concat(["not a program"]), concat([line])),
+    ("list", concat([program[..3]]), line),
+    ("list --salvage", concat([program[..3]]), line),
+    ("list --label", concat([program[..3]]), line),
+    ("list --dialect wren", concat(["not a program"]), line),
+    ("list", concat(["not a program"]), line),
     ("tokenize", concat([".dialect wren\n"]), concat([text])),
   )
 

@@ -1,5 +1,6 @@
 // Whole files, through both conversions.
 import ./dialects { Dialect }
+import ./files { end_bytes, line_bytes }
 import ./model { Parts }
 import ./pieces { Sizes, file_of, listing_of }
 
@@ -12,15 +13,8 @@ fn expect_round_trip(file: [u8], sizes: [Int] = []) {
 }
 
 fn program(dialect: Dialect, lines: [(u16, Parts)]) -> List<u8> {
-  var file = concat([dialect.signature])
-  for (number, parts) in lines {
-    body = model.body_of(dialect, parts)
-    file.put_be16(number)
-    file.push(u8(body.size))
-    file.extend(body)
-  }
-
-  file + [0xFF, 0xFF]
+  stored = lines.flat_map(((number, parts)) => line_bytes(number, model.body_of(dialect, parts)))
+  concat([dialect.signature, stored, end_bytes])
 }
 
 test "any bytes come back" (dialect: Dialect?, bytes: List<u8>, sizes: Sizes) {
@@ -43,7 +37,7 @@ test "an odd program comes back, with bytes added or cut off" (
 test "a full line of any one byte comes back, even if it's cut short" {
   dialect = each(Dialect.all)
   for byte in 0..256 {
-    file = concat([dialect.signature, [0xFF, 0xFE, 255], List.filled(255, u8(byte))])
+    file = concat([dialect.signature, line_bytes(0xFFFE, List.filled(255, u8(byte)))])
     expect_round_trip(file)
     expect_round_trip(file[..file.size - 1])
   }

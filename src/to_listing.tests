@@ -1,3 +1,4 @@
+import ./files { line_bytes }
 import ./model { Parts }
 import ./pieces { byte_by_byte, listing_of }
 
@@ -87,8 +88,7 @@ test "a row shows each printable byte as itself" {
 
 // The text and the notes of the file's line 20, if it has these bytes in line 10.
 fn line_after(dialect: Dialect, earlier: [u8], body: [u8]) -> Text {
-  file =
-    concat([dialect.signature, [0, 10, u8(earlier.size)], earlier, [0, 20, u8(body.size)], body])
+  file = concat([dialect.signature, line_bytes(10, earlier), line_bytes(20, body)])
   listing_of(file).cut_text("\n20").1 else panic("line 20 is missing")
 }
 
@@ -108,7 +108,7 @@ const untypable = "typing it in would store different bytes"
 
 // The notes on the second of two lines numbered 10, which lacks its last `missing` bytes.
 fn second_notes(dialect: Dialect, body: [u8], missing: Int) -> List<Text> {
-  file = concat([dialect.signature, [0, 10, 0, 0, 10, u8(body.size + missing)], body])
+  file = concat([dialect.signature, line_bytes(10, []), line_bytes(10, body, missing)])
   listing_of(file)
     .lines()
     .filter_map(line => line.strip_prefix("; note on line 10: ").map(note => copy note))
@@ -152,7 +152,7 @@ test "digits that a file stops in don't excuse the rest of their line" {
 
 // What follows `.cut`, for a file that stops in line 10, with only these of its six bytes.
 fn cut_line(dialect: Dialect, body: [u8]) -> List<Text> {
-  file = concat([dialect.signature, [0, 10, 6], body])
+  file = concat([dialect.signature, line_bytes(10, body, missing: 6 - body.size)])
   listing_of(file).lines()[2..].map(line => copy line)
 }
 

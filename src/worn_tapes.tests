@@ -2,15 +2,14 @@
 // model sees the whole file, and gets the text and notes of its lines from `list` with no option.
 import random
 import ./dialects { Dialect }
+import ./files { end_bytes, line_bytes }
 import ./pieces { byte_by_byte, file_of, listing_of }
 
-const end: [u8] = [0xFF, 0xFF]
+data WholeLine { number: Int, end: Int }
 
-data Line { number: Int, end: Int }
-
-fn whole_line(file: [u8], at: Int) -> Line? {
+fn whole_line(file: [u8], at: Int) -> WholeLine? {
   [high, low, length, ..] = file[at..] else return none
-  line = Line { number: 256 * Int(high) + low, end: at + 3 + length }
+  line = WholeLine { number: 256 * Int(high) + low, end: at + 3 + length }
   if line.number != 0xFFFF and line.end <= file.size { line } else { none }
 }
 
@@ -24,8 +23,8 @@ fn is_run(file: [u8], start: Int) -> Bool {
 
   match numbers.size {
     8 => true
-    0 => file[at..] == end
-    else => file[at..].starts_with(end)
+    0 => file[at..] == end_bytes
+    else => file[at..].starts_with(end_bytes)
   }
 }
 
@@ -38,13 +37,13 @@ fn hides(file: [u8], start: Int) -> Bool {
 }
 
 fn is_damage(file: [u8], at: Int, last_number: Int) -> Bool {
-  if file[at..].starts_with(end) or is_run(file, at) { return false }
+  if file[at..].starts_with(end_bytes) or is_run(file, at) { return false }
   hides(file, at) or (whole_line(file, at) is some(line) and line.number <= last_number)
 }
 
 fn end_of_damage(file: [u8], start: Int) -> Int {
   for at in start..file.size {
-    if is_run(file, at) and (file[at..] == end or not hides(file, at)) { return at }
+    if is_run(file, at) and (file[at..] == end_bytes or not hides(file, at)) { return at }
   }
 
   file.size
@@ -64,7 +63,7 @@ fn damage_text(file: [u8], start: Int, stop: Int) -> Text {
 // What `list` writes for these bytes of a file, if the last line that it listed was `previous`.
 fn listing_after(dialect: Dialect, previous: [u8], bytes: [u8]) -> Text {
   head = concat([dialect.signature, previous])
-  listing_of(head + bytes)[listing_of(head + end).size - ".end\n".size..]
+  listing_of(head + bytes)[listing_of(head + end_bytes).size - ".end\n".size..]
 }
 
 fn expected_listing(dialect: Dialect, file: [u8]) -> Text {
@@ -84,7 +83,7 @@ fn expected_listing(dialect: Dialect, file: [u8]) -> Text {
     }
 
     line = whole_line(file, at) else return text + listing_after(dialect, previous, file[at..])
-    text.add(listing_after(dialect, previous, file[at..line.end] + end).trim_suffix(".end\n"))
+    text.add(listing_after(dialect, previous, file[at..line.end] + end_bytes).trim_suffix(".end\n"))
     previous = file[at..line.end]
     at = line.end
   }
@@ -106,9 +105,7 @@ fn sound_lines(edit rng: random.Rng) -> List<u8> {
   var lines = List<u8>(), number = rng.below(2) * rng.below(60_000)
   for _ in 0..rng.below(if longest < 255 { 300 } else { 30 }) {
     size = shortest + rng.below(longest - shortest + 1)
-    lines.put_be16(u16(number))
-    lines.push(u8(size))
-    lines.append(odd_bytes(edit rng, size))
+    lines.append(line_bytes(number, odd_bytes(edit rng, size)))
     number += 1 + rng.below(10)
   }
 
@@ -116,7 +113,7 @@ fn sound_lines(edit rng: random.Rng) -> List<u8> {
 }
 
 fn worn_file(edit rng: random.Rng, dialect: Dialect) -> List<u8> {
-  var file = concat([dialect.signature, sound_lines(edit rng), end])
+  var file = concat([dialect.signature, sound_lines(edit rng), end_bytes])
   for _ in 0..rng.below(5) {
     at = if rng.below(6) == 0 { min(rng.below(4), file.size) } else { rng.below(file.size + 1) }
     next = min(at + 1, file.size)
@@ -171,14 +168,10 @@ test "so is every file of up to seven bytes that are 00, 01 or FF" {
   }
 }
 
-fn full_lines(first: Int, count: Int) -> List<u8> {
-  List.filled_by(count, at => concat([[0, u8(first + at), 255], "X".repeat(255)])).flatten()
-}
-
 // The first line of one run hides, at its last byte, another that's as long as a run can be.
 test "damage looks as far ahead from each byte of a row" {
-  decoy = concat([[0, 1, 255], List.filled(254, u8(0xFF))])
-  var hidden = full_lines(2, 9)
+  decoy = line_bytes(1, List.filled(254, u8(0xFF)), missing: 1)
+  var hidden = List.filled_by(9, at => line_bytes(2 + at, "X".repeat(255))).flatten()
 
   // These are the short run's second line too.
   hidden[1..7].copy_from([2, 255, 1, 'X', 0xFF, 0xFF])
@@ -193,7 +186,7 @@ test "damage looks as far ahead from each byte of a row" {
 
 test "salvage never touches a sound file" (seed: u64, dialect: Dialect, after: List<u8>) {
   var rng = random.new(seed)
-  file = concat([dialect.signature, sound_lines(edit rng), end, after])
+  file = concat([dialect.signature, sound_lines(edit rng), end_bytes, after])
   sizes = List.filled(file.size, 1 + rng.below(300))
   expect listing_of(file, :on, sizes) == listing_of(file)
   expect listing_of(file, :as_dialect(dialect), sizes) == listing_of(file)
