@@ -54,19 +54,6 @@ test "a file that's cut short" {
     == ".dialect wren\n10 PRINT\"HI\"\n.cut\n; note: the file stops before its end marker\n"
 }
 
-test "a line that's cut short gets the notes on its tricks" {
-  expect listing_of([0xB1, 0x2D, 'W', 0, 20, 0, 0, 10, 9, 0x80, 8, 8, 8, 'H', 'I']) == """
-    .dialect wren
-    20
-    .cut
-    ; note: the file stops in this line: 10 END\{$08}\{$08}\{$08}HI
-    ; note on line 10: backspaces hide text, so the screen shows |10 HI|
-    ; note on line 10: its number isn't above that of the line before
-    .bytes 00 0A 09 80 08 08 08 48 49                       ; |.......HI|
-
-    """
-}
-
 test "a file that isn't a program" {
   header = ".dialect none\n; note: the file doesn't start with any dialect's signature\n"
   expect listing_of([]) == header
@@ -102,76 +89,6 @@ test "a line's text and notes don't depend on the line before" (
     expect line_after(dialect, model.body_of(dialect, earlier) + tail, body)
       == line_after(dialect, [], body)
   }
-}
-
-const untypable = "typing it in would store different bytes"
-
-// The notes on the second of two lines numbered 10, which lacks its last `missing` bytes.
-fn second_notes(dialect: Dialect, body: [u8], missing: Int) -> List<Text> {
-  file = concat([dialect.signature, line_bytes(10, []), line_bytes(10, body, missing)])
-  listing_of(file)
-    .lines()
-    .filter_map(line => line.strip_prefix("; note on line 10: ").map(note => copy note))
-}
-
-test "a line has the same notes if the file stops in it" (dialect: Dialect, parts: Parts) {
-  body = model.body_of(dialect, parts)
-
-  // After these, the line doesn't stop in a keyword or a number.
-  closed = body + ":::".bytes
-  expect second_notes(dialect, closed, 1) == second_notes(dialect, closed, 0)
-
-  // Otherwise, only the two notes that depend on how it goes on can differ.
-  if body.is_empty() { return }
-  (cut, whole) = (second_notes(dialect, body, 1), second_notes(dialect, body, 0))
-  var expected = whole.filter(note => not note.starts_with("it ends partway") and note != untypable)
-  if cut.has(untypable) {
-    expected.insert(expected.size - 1, untypable)
-
-    // A whole line can have another note in its place, on a number that's unfinished or false.
-    stops_in_number = whole.any(note => note.starts_with("it ends partway"))
-    expect whole.has(untypable)
-      or stops_in_number
-      or whole.any(note => note.starts_with("a number"))
-  }
-
-  expect cut == expected
-}
-
-test "being cut short isn't taken for a trick" (dialect: Dialect, parts: Parts) {
-  body = model.tokenize(dialect, model.typed_text(dialect, parts)).first_items(254)
-  for size in 1..=body.size {
-    expect second_notes(dialect, body[..size], 1)
-      == ["its number isn't above that of the line before"]
-  }
-}
-
-test "digits that a file stops in don't excuse the rest of their line" {
-  expect second_notes(each(Dialect.all), each("TO 12", "TO 1.5"), 1).has(untypable)
-}
-
-// What follows `.cut`, for a file that stops in line 10, with only these of its six bytes.
-fn cut_line(dialect: Dialect, body: [u8]) -> List<Text> {
-  file = concat([dialect.signature, line_bytes(10, body, missing: 6 - body.size)])
-  listing_of(file).lines()[2..].map(line => copy line)
-}
-
-test "a line that stops in a number that nobody could have typed gets a note" {
-  (dialect, body, text) = each<(Dialect, List<u8>, Str)>(
-    (:heron, [0x80, ' ', '1', '2', 0xFF], `PRINT {1}2{$FF}`),
-    (:heron, [0x80, ' ', 0x0F, 1, '1'], `PRINT 1{1}`),
-    (:heron, [0x80, ' ', 'A', 0x0E], `PRINT A{$0E}`),
-    (:magpie, [0xC1, ' ', '3', 0x0E, 0x63], `SAY {3}{$0E}{$63}`),
-  )
-  lines = cut_line(dialect, body)
-  expect lines[0] == "; note: the file stops in this line: 10 {text}"
-  expect lines[1] == "; note on line 10: {untypable}"
-  expect lines.size == 3 and lines[2].starts_with(".bytes 00 0A 06 ")
-}
-
-test "there's no note if the lost bytes could have made the number ordinary" {
-  expect cut_line(:heron, [0x80, ' ', '1', '2']).size == 2
-  expect cut_line(:magpie, [0xC1, ' ', '3', 0x0E, 3]).size == 2
 }
 
 const no_heron =

@@ -2,7 +2,7 @@ import ./dialects { Dialect }
 import ./keywords { keyword_lists, token_bytes }
 import ./model { Parts }
 
-fn notes(dialect: Dialect, body: [u8], is_cut: Bool = false) -> List<Text> {
+pub fn notes(dialect: Dialect, body: [u8], is_cut: Bool = false) -> List<Text> {
   var lister = Lister(), out = List<u8>()
   lister.list(Tables.of(dialect), body)
   write_notes(Tables.of(dialect), lister, Line { number: 10, body, is_cut }, none, edit out)
@@ -44,7 +44,7 @@ fn on_screen(dialect: Dialect, is_in_code: Bool, bytes: [u8]) -> (Text, Int) {
 }
 
 // What the screen shows for a line's body, after the text that's already there.
-fn screen_after(take screen: Text, dialect: Dialect, body: [u8]) -> Text {
+pub fn screen_after(take screen: Text, dialect: Dialect, body: [u8]) -> Text {
   var at = 0
   while at < body.size {
     is_in_code = model.place_after(dialect, body[..at]) is :code | :name
@@ -219,43 +219,4 @@ test "a backspace is noted unless it's part of a number or a keyword" (
   if model.place_after(dialect, head) != :other {
     expect notes(dialect, head + [8]).any(note => note.starts_with("backspaces hide text"))
   }
-}
-
-// Whether typing in what these bytes show, and perhaps some more, stores a line that starts with
-// them. The endings give a point, each kind of embedded number and a two-byte keyword.
-fn starts_typed_line(dialect: Dialect, body: [u8]) -> Bool {
-  shown = screen_after("", dialect, body)
-  endings: List<Text> = ["", ".", "7", "{256 + Int(body[body.size - 1])}", "ABS"]
-  endings.any(ending => model.tokenize(dialect, shown + ending).starts_with(body))
-}
-
-test "a line that's cut short has no note just if it could have been typed" {
-  dialect = each(Dialect.all)
-  typed = ["1", "257", "AND", "ABS"].map(text => model.tokenize(dialect, text))
-  pieces =
-    typed + ["0", "1", "65535", ".", "A", " ", `"`].map(text => concat([text])) + [[0x0E, 1, 1]]
-
-  // Every line of up to three pieces is cut at each byte of its last.
-  first = each(pieces + [[]])
-  for second in pieces + [[]] {
-    for last in pieces {
-      for size in 1..=last.size {
-        body = concat([first, second, last[..size]])
-        expect (body, notes(dialect, body, is_cut: true).is_empty())
-          == (body, starts_typed_line(dialect, body))
-      }
-    }
-  }
-}
-
-test "another trick in a line that's cut short doesn't decide the note on its last number" {
-  untypable = "typing it in would store different bytes"
-  false_number: List<u8> = ['3', 0x0E, 99, 0]
-  lie = "a number is shown as 3, but its value is 99"
-  ordinary: List<u8> = each([], [0xFF], ['+', '1'], ['+', '1', 0x0E], ['+', '1', 0x0E, 1])
-  odd: List<u8> = each(['1'], ['0', '7'], [0x0E], ['1', 0x0E, 1], ['+', '1', 0x0E, 2])
-  expect notes(:magpie, false_number + ordinary, is_cut: true) == [lie]
-  expect notes(:magpie, false_number + odd, is_cut: true) == [lie, untypable]
-  expect notes(:magpie, concat(["TO ", odd]), is_cut: true) == [untypable]
-  expect notes(:heron, [7, 0x0F], is_cut: true) == [Trick.control_code.note]
 }
