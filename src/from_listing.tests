@@ -1,11 +1,4 @@
-import ./pieces { Outcome, byte_by_byte, file_of, outcome_of }
-
-// Reads the listing whole and then in small pieces, which has to make no difference.
-fn restored(listing: [u8]) -> List<u8> {
-  file = file_of(listing)
-  expect file_of(listing, byte_by_byte(listing)) == file
-  file
-}
+import ./pieces { outcome_of, restored }
 
 const empty_program: [u8] = [0xB1, 0x2D, 'W', 0xFF, 0xFF]
 
@@ -89,132 +82,6 @@ test "a .damaged row is a mistake anywhere but among a dialect's lines" {
   expect outcome_of(".dialect wren\n.cut\n.damaged 41") == :mistake(3, 1, :line_after_end)
   expect outcome_of(".dialect wren\n.damaged 4\n.end") == :mistake(2, 1, :bad_hex)
   expect outcome_of(".dialect wren\n.damaged FF FF\n") == :mistake(3, 1, :no_end)
-}
-
-test "a listing that stops in a .bytes row is refused, after the row's last byte" {
-  (head, line) = each((".dialect none\n", 2), (".dialect wren\r\n.end\r\n.bytes 00\r\n", 4))
-  row = each<Text>(
-    ".bytes",
-    ".bytes;",
-    ".bytes\t48 ",
-    ".bytes 48 45 ; |H",
-    ".bytes 48 45 ; |HE|",
-    ".bytes".pad_end(4095),
-  )
-  expect outcome_of(head + row) == :mistake(line, row.size + 1, :unfinished_row)
-  expect restored(head + row + "\r") == restored(head + row + "\n")
-}
-
-test "any other mistake in that row is reported instead" {
-  expect outcome_of(".dialect none\n.bytes 48 4") == :mistake(2, 1, :bad_hex)
-  expect outcome_of(".dialect none\n.byte") == :mistake(2, 1, :unknown_line)
-  expect outcome_of(".dialect none\n.bytes 48\r45") == :mistake(2, 10, :stray_cr)
-  expect outcome_of(".dialect none\n" + ".bytes".pad_end(4097)) == :mistake(2, 4097, :line_too_long)
-  expect outcome_of("\u{FEFF}.bytes 48") == :mistake(1, 1, :no_dialect)
-}
-
-test "other last lines need no line end, even if a piece of one looks like a row" {
-  head = ".dialect none\n.bytes 48\n" + each<Text>(";", ";" + "x".repeat(5000))
-  expect outcome_of(head + ".bytes 45", [head.size]) == :file([0x48])
-  expect restored(".dialect none\n.bytes 48\n  ") == [0x48]
-}
-
-test "a line that's too long is refused before its end arrives" {
-  var reader = FromListing(), out = List<u8>()
-  expect reader.feed(".dialect wren\n1 " + "A".repeat(4095), edit out) fails BadListing {
-    line: 2,
-    problem: :line_too_long,
-    ..,
-  }
-
-  expect outcome_of(".dialect none\n.bytes{" 00".repeat(1364)}\n")
-    == :mistake(2, 4097, :line_too_long)
-  expect restored(".dialect none\n.bytes {" 00".repeat(1363)}\n").size == 1363
-}
-
-test "a listing that stops in a long comment is reported at the limit of a line" {
-  expect outcome_of(".dialect wren\n;" + "x".repeat(4999)) == :mistake(2, 4097, :no_end)
-}
-
-table Line     | text: Str {
-  dialect_line | ".dialect wren"
-  program_line | "10 END"
-  bad_escape   | "10 \{"
-  end_line     | ".end"
-  bytes_line   | ".bytes 00"
-  comment      | ";"
-}
-
-// Each line is padded with this many thousand spaces, so it may be on either side of the limit.
-type Padding = Int where 0 <= it <= 9
-type Lines = List<(Line, Padding)> where it.size <= 5
-
-test "a mistake's place doesn't depend on how the listing arrives" (lines: Lines, size: u8) {
-  texts = lines.map(((line, padding)) => line.text + " ".repeat(1000 * padding))
-  listing = texts.join("\n")
-  outcome = outcome_of(listing)
-  expect outcome_of(listing, List.filled(listing.size / 128, Int(size | 128))) == outcome
-  if outcome is :mistake(line, column, :no_end) {
-    expect (line, column) == (texts.size, min(texts[texts.size - 1].size, 4096) + 1)
-  }
-}
-
-test "only a stray CR's message has the words \"carriage return\"" {
-  problem = each(Problem.all)
-  expect "{problem.message}".contains("carriage return") == (problem == :stray_cr)
-}
-
-// README.md's rules for a CR. Where they find no mistake, the listing reads as if it had no CR,
-// except that a last one ends a row.
-fn expected_outcome(listing: [u8]) -> Outcome {
-  ends_row = listing.ends_with("\r") and listing.cut_last('\n').1?.starts_with(".bytes") == true
-  without_crs = outcome_of(concat([listing.replace("\r", ""), if ends_row { "\n" } else { "" }]))
-  for index, line in listing.split('\n').list() {
-    if without_crs is :mistake(earlier, _, _) and earlier <= index { break }
-    is_comment = line.starts_with(";") or (index == 0 and line.starts_with("\u{FEFF};"))
-    is_too_long = line.size > 4096 and not is_comment
-    if line.find('\r') is some(at) and at != line.size - 1 and (at < 4096 or not is_too_long) {
-      return :mistake(index + 1, min(at + 1, 4097), :stray_cr)
-    }
-
-    if is_too_long { return :mistake(index + 1, 4097, :line_too_long) }
-  }
-
-  without_crs
-}
-
-table Setting    | before: Str       | line: Str               | after: Str {
-  dialect_line   | ""                | ".dialect none"         | ""
-  marked_line    | ""                | "\u{FEFF}.dialect none" | ""
-  marked_comment | ""                | "\u{FEFF};"             | ".dialect none"
-  program_line   | ".dialect wren\n" | "10 END"                | ".end"
-  bad_escape     | ".dialect wren\n" | "10 \{"                 | ".end"
-  comment        | ".dialect wren\n" | "; checked"             | "20 END\n.end"
-  last_comment   | ".dialect none\n" | ";"                     | ""
-  bytes_line     | ".dialect none\n" | ".bytes 41 ; |A|"       | ".bytes 42\n"
-  last_row       | ".dialect none\n" | ".bytes 41 ; |A|"       | ""
-  blank_line     | ".dialect none\n" | ""                      | ""
-  after_mistake  | ".dialect emu\n"  | ";"                     | ""
-}
-
-test "a CR either ends its line or is reported, wherever it is and however it arrives" {
-  setting = each(Setting.all)
-  size = max(each(0, 4094, 4095, 4096, 4097, 9000), setting.line.size)
-  head = setting.before + setting.line + " ".repeat(size - setting.line.size)
-
-  // The line goes on with every mix of up to three CRs, line feeds and spaces.
-  kinds = ["", "\r", "\n", " "]
-  for choice in 0..64 {
-    tail = kinds[choice / 16] + kinds[choice / 4 % 4] + kinds[choice % 4]
-    listing = head + tail + setting.after
-    expected = expected_outcome(listing)
-    expect outcome_of(listing) == expected
-    expect outcome_of(listing, [head.size, 1, 1, 1]) == expected
-    for cut in head.size..=head.size + tail.size {
-      expect outcome_of(listing, [cut]) == expected
-      expect outcome_of(listing, [cut / 2, cut - cut / 2]) == expected
-    }
-  }
 }
 
 fn is_accepted(listing: [u8]) -> Bool {

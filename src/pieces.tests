@@ -32,6 +32,13 @@ pub fn file_of(listing: [u8], sizes: [Int] = []) -> List<u8> {
   convert_in_pieces(FromListing(), listing, sizes)
 }
 
+// Reads the listing whole and then in small pieces, which has to make no difference.
+pub fn restored(listing: [u8]) -> List<u8> {
+  file = file_of(listing)
+  expect file_of(listing, byte_by_byte(listing)) == file
+  file
+}
+
 pub type Outcome = file(List<u8>) | mistake(line: Int, column: Int, problem: Problem)
 
 pub fn outcome_of(listing: [u8], sizes: [Int] = []) -> Outcome {
