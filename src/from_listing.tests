@@ -2,7 +2,7 @@ import ./pieces { outcome_of, restored }
 
 const empty_program: [u8] = [0xB1, 0x2D, 'W', 0xFF, 0xFF]
 
-test "each kind of line" {
+test "each kind of line in a listing gives its bytes" {
   expect restored(".dialect heron\n1 PRINT 2\n256\n65534  \n.end\n.bytes 00 fF ; |;.|\n") == [
     0xB1, 0x2D, 'H',
     0, 1, 4, 0x80, ' ', 0x0F, 2,
@@ -91,7 +91,7 @@ fn is_accepted(listing: [u8]) -> Bool {
 
 // README.md's order of lines is .dialect, numbered lines and .damaged, .end or .cut, and then
 // .bytes.
-test "every other order of up to four lines is refused" {
+test "a listing of up to four lines is accepted just if they're in README.md's order" {
   kinds = [".dialect wren", ".dialect none", "10 A", ".damaged 00", ".end", ".cut", ".bytes 00"]
   count = each(0..=4)
   for choice in 0..kinds.size.pow(count) {

@@ -17,7 +17,7 @@ test "a listing that stops in a .bytes row is refused, after the row's last byte
   expect restored(head + row + "\r") == restored(head + row + "\n")
 }
 
-test "any other mistake in that row is reported instead" {
+test "another mistake in an unfinished row is reported ahead of its missing line end" {
   expect outcome_of(".dialect none\n.bytes 48 4") == :mistake(2, 1, :bad_hex)
   expect outcome_of(".dialect none\n.byte") == :mistake(2, 1, :unknown_line)
   expect outcome_of(".dialect none\n.bytes 48\r45") == :mistake(2, 10, :stray_cr)
@@ -25,7 +25,7 @@ test "any other mistake in that row is reported instead" {
   expect outcome_of("\u{FEFF}.bytes 48") == :mistake(1, 1, :no_dialect)
 }
 
-test "other last lines need no line end, even if a piece of one looks like a row" {
+test "a last line that isn't a row needs no line end, even if a piece of it looks like one" {
   head = ".dialect none\n.bytes 48\n" + each<Text>(";", ";" + "x".repeat(5000))
   expect outcome_of(head + ".bytes 45", [head.size]) == :file([0x48])
   expect restored(".dialect none\n.bytes 48\n  ") == [0x48]

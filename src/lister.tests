@@ -50,7 +50,7 @@ test "numbers that would be stored another way are escaped" {
   expect listed(:magpie, ['1', 0x0E, 1, 0, '2', 0x0E, 2, 0]) == `1{=1}2`
 }
 
-test "bytes with no spelling, and pieces that the line's end cuts off" {
+test "bytes with no spelling, unfinished pieces and a last space are escaped" {
   expect listed(:wren, [0, '{', '}', 0x7F, 0xFF]) == `{$00}{$7B}}{$7F}{$FF}`
   expect listed(:heron, [0xFF, 'A', 0x0E, 'A']) == `{$FF}{$41}{$0E}{$41}`
   expect listed(:wren, " A  ") == ` A { }`

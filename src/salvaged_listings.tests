@@ -94,7 +94,7 @@ test "--dialect finds the lines after a damaged signature" with scenarios {
   expect_listed_every_way(text, each("--dialect heron", "--salvage --dialect heron"), expected)
 }
 
-test "--dialect on a file with no lines" with scenarios {
+test "--dialect lists a file with no lines as one stretch of damage" with scenarios {
   expected = """
     .dialect wren no-signature
     ; note: the file doesn't start with wren's signature
@@ -138,7 +138,7 @@ test "a file that stops right after 65535 seems whole to salvage" with scenarios
   expect_listed_every_way(text, "--salvage", expected)
 }
 
-test "--salvage alone lists a file with no known signature as before" with scenarios {
+test "--salvage alone lists a file with no known signature as plain list does" with scenarios {
   with_tool(() => {
     expect run_command("list --salvage", input: hi_program[1..])
       == run_command("list", input: hi_program[1..])

@@ -12,7 +12,7 @@ test "a mistake in a listing exits with 1, and leaves the output as it was" with
   })
 }
 
-test "a mistake after a lot of output still leaves the file as it was" with scenarios {
+test "a mistake after a lot of output leaves the old file as it was" with scenarios {
   with_tool(() => {
     write_file("long.lst", ".dialect wren\n" + "10 {"X".repeat(255)}\n".repeat(1000))
     stderr = "relist: line 1002, column 1: the listing stops before its .end\n"

@@ -10,7 +10,7 @@ const program: [u8] = [
   0xFF, 0xFF,
 ]
 
-test "a whole program" {
+test "a whole program is listed as its dialect, its lines and .end" {
   expect listing_of(program) == ".dialect wren\n10 PRINT\"HI\"\n256\n65534  END\n.end\n"
 }
 
@@ -42,7 +42,7 @@ test "bytes after the end are kept" {
     """
 }
 
-test "a file that's cut short" {
+test "a file that's cut short gets .cut and a note, and keeps its last bytes in a row" {
   expect listing_of(program[..9]) == """
     .dialect wren
     .cut
@@ -54,14 +54,14 @@ test "a file that's cut short" {
     == ".dialect wren\n10 PRINT\"HI\"\n.cut\n; note: the file stops before its end marker\n"
 }
 
-test "a file that isn't a program" {
+test "a file with no known signature is listed in rows, with a note" {
   header = ".dialect none\n; note: the file doesn't start with any dialect's signature\n"
   expect listing_of([]) == header
   expect listing_of([0xB1, 0x2D]) == header + ".bytes B1 2D".pad_end(56) + "; |.-|\n"
   expect listing_of([0xB1, 0x2D, 'X']) == header + ".bytes B1 2D 58".pad_end(56) + "; |.-X|\n"
 }
 
-test "it doesn't matter how the input arrives" {
+test "a listing is the same if its file arrives a byte at a time" {
   file = (program + List.filled(40, u8('x')))[..each(0..program.size + 40)]
   expect listing_of(file, sizes: byte_by_byte(file)) == listing_of(file)
 }

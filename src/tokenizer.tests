@@ -29,7 +29,7 @@ test "each dialect stores numbers in its own way" {
   expect tokenized(each(Dialect.all), "A1+3.14+007+65536") == "A1+3.14+007+65536".bytes
 }
 
-test "escapes" {
+test "each kind of escape gives its bytes" {
   expect tokenized(:wren, `{T}O`) == "TO".bytes
   expect tokenized(:wren, `{GO}TO`) == [0x9D, 0x9C]
   expect tokenized(:wren, `{{}{}}{ }{$}{$00}{$fF}`) == ['{', '}', ' ', '$', 0, 0xFF]

@@ -81,7 +81,7 @@ test "each number that lies gets a note" {
   ]
 }
 
-test "a number that's shown as more than its value gets a note too" {
+test "a number that's shown as more than its value gets a note" {
   expect notes(:magpie, ['9', '9', 0x0E, 3, 0]) == ["a number is shown as 99, but its value is 3"]
 }
 
@@ -178,7 +178,7 @@ test "every byte gets its note, in code and in each kind of text" {
   }
 }
 
-test "bytes with no spelling" {
+test "a byte with no spelling gets the note for its kind" {
   expect notes(:wren, ['"', 0x0C, 0x0D]) == [Trick.control_code.note]
   expect notes(:wren, [each(u8(0), 0x0E, 0x1F, 0x7F)]) == [Trick.control_code.note]
   expect notes(:wren, [each(u8('"'), 0x8E, 0x83), 0x95]) == [Trick.keyword_in_text.note]
@@ -187,12 +187,12 @@ test "bytes with no spelling" {
   expect notes(:heron, [0xFF, 8]) == [Trick.unknown_keyword.note]
 }
 
-test "a piece that's cut off" {
+test "a line that ends inside a keyword or a number gets a note" {
   body: List<u8> = each([0xFF], [0x0F], [0x0E], [0x0E, 8])
   expect notes(:heron, body) == ["it ends partway through a keyword or a number"]
 }
 
-test "bytes that the machine wouldn't have stored" {
+test "bytes that the machine wouldn't have stored get the note on typing" {
   expected: List<Text> = ["typing it in would store different bytes"]
   expect notes(:wren, "TO") == expected
   expect notes(:wren, [0x9D, 0x9C]) == expected

@@ -19,7 +19,7 @@ test match_size {
   :magpie, "GO "      => none
 }
 
-test "it agrees with a search of the list, on each start of a keyword before each keyword" {
+test "the tree agrees with a search of the list, on each start of a keyword before each keyword" {
   dialect = each(Dialect.all)
   keywords = keyword_lists[Int(dialect)]
   for first in keywords {

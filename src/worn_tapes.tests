@@ -154,12 +154,16 @@ test "a worn file is listed as the model says, however it arrives, and comes bac
   expect_listed_as_modeled(dialect, file, List.filled(file.size, [1, 17, 1000][rng.below(3)]))
 }
 
-test "so are any bytes" (dialect: Dialect, is_signed: Bool, bytes: List<u8>) {
+test "any bytes are salvaged as the model says, and come back" (
+  dialect: Dialect,
+  is_signed: Bool,
+  bytes: List<u8>,
+) {
   file = if is_signed { concat([dialect.signature, bytes]) } else { bytes }
   expect_listed_as_modeled(dialect, file, byte_by_byte(file))
 }
 
-test "so is every file of up to seven bytes that are 00, 01 or FF" {
+test "every file of up to seven bytes that are 00, 01 or FF is salvaged as the model says" {
   size = each(0..=7)
   for choice in 0..3.pow(size) {
     bytes = List.filled_by(size, at => [u8(0), 1, 0xFF][choice / 3.pow(at) % 3])
@@ -169,7 +173,7 @@ test "so is every file of up to seven bytes that are 00, 01 or FF" {
 }
 
 // The first line of one run hides, at its last byte, another that's as long as a run can be.
-test "damage looks as far ahead from each byte of a row" {
+test "salvage waits for its whole lookahead at each byte of a row of damage" {
   decoy = line_bytes(1, List.filled(254, u8(0xFF)), missing: 1)
   var hidden = List.filled_by(9, at => line_bytes(2 + at, "X".repeat(255))).flatten()
 
