@@ -1,8 +1,18 @@
 # relist
 
-Turns an imaginary home computer's tokenized program files into readable listings, and listings back
-into exactly the same bytes. It streams both ways, never runs a program, and notes the tricks that
-an author hid in one.
+relist is for the people who look after a software museum's programs for an imaginary home computer.
+That machine saved a program as a *tokenized* file, with each keyword squeezed into one or two bytes,
+so a text editor can't show it. relist has two commands:
+
+- `list` turns such a file into a *listing*, which is the program as readable text. It adds a note for
+  each trick that the author hid, such as backspaces that cover up a statement.
+- `tokenize` turns a listing back into a file. If the listing wasn't edited, that file has exactly the
+  same bytes as the original.
+
+Neither command ever runs a program, and both use little memory however large the file is.
+
+## Getting started
+From the top of this project, build relist, make a program file from a sample, and list that file:
 
     stet build -o tmp/relist
     tmp/relist tokenize samples/cave.lst -o tmp/cave.prg
@@ -24,10 +34,17 @@ That prints:
     ; note: there are bytes after the end of the program
     .bytes 48 49 20 4D 55 4D                                ; |HI MUM|
 
-Both commands read standard input if there's no file, and print unless they're given `-o FILE`, which
-is written completely or not at all. The exit code is 1 for a mistake in a listing, which is reported
-with its line and column, and 2 for wrong arguments, a file that can't be read or written, or an
-output that's the same file as the input.
+The lines that start with `;` are notes. Braces mark an *escape*, which spells out bytes that plain
+text wouldn't bring back.
+
+## Input, output and exit codes
+Both commands read standard input if there's no file, and print unless they're given `-o FILE`. That
+file is written completely or not at all, even if the run is interrupted.
+
+`list` takes any file, and exits with 0 even if the file is damaged or isn't a program. The exit code
+is 1 for a mistake in a listing, which `tokenize` reports with its line and column. It's 2 for wrong
+arguments, a file that can't be read or written, or an output that's the same file as the input,
+whether they're named or redirected.
 
 A run with `-o` that's interrupted may leave a hidden file beside its output, such as
 `.a.lst.3a442cb53079e519.saving~`, which the next one removes. So no run with `-o` takes such a file
@@ -96,20 +113,30 @@ if no lost bytes could have made them what typing stores. So heron's `31 32` get
 point may have come next, but `31 32 FF` does.
 
 ## Saying which file a listing came from
-`list --label` begins the listing with one more line, a comment. The rest is the same as without it:
+`list --label` begins the listing with one more line, a comment. The rest is the same as without it.
 
-    ; listed from tape 14/side B/cave.prg
+    tmp/relist list --label tmp/cave.prg
+
+That starts:
+
+    ; listed from tmp/cave.prg
     .dialect magpie
     10 NOTE THE DRAGON'S CAVE
 
 The name is the one on the command line, with its folders, or `standard input` if there's no file or
 it's `-`. A listing is printable ASCII, so any other byte of a name is written in hex: a line feed is
 `{$0A}`, and `café.prg` is `caf{$C3}{$A9}.prg`. The option works with `--salvage`, `--dialect` and
-`-o`. A file that can't be opened gets no label.
+`-o`. An input that can't be read at all, such as a missing file or a folder, gets no label.
 
 ## Salvaging a damaged file
 One dropped byte or wrong length can turn the lines after it into nonsense. `list --salvage` sets the
-damage aside and carries on, and the listing still gives back every byte:
+damage aside and carries on, and the listing still gives back every byte. In this sample, line 20 has
+lost a byte:
+
+    tmp/relist tokenize samples/worn.lst -o tmp/worn.prg
+    tmp/relist list --salvage tmp/worn.prg
+
+That prints:
 
     .dialect wren
     10 CLS
@@ -121,7 +148,7 @@ damage aside and carries on, and the listing still gives back every byte:
     .end
 
 Each stretch of damage gets one note, which counts the file's first byte as 0. The note on order
-compares a line with the last one listed, even across damage. The exit code is still 0.
+compares a line with the last one listed, even across damage.
 
 A **run** is eight whole lines, one right after another, each numbered above the one before. One to
 seven such lines followed by `FF FF` are also a run, and so is `FF FF` alone as the file's last two
@@ -136,7 +163,7 @@ that applies is taken:
 Damage ends where the next run starts, passing over any run whose first line hides another. With no
 such run, it takes the rest of the file, and `.cut` follows.
 
-**This is a guess, and it has limits:**
+**Salvage makes exactly this guess, even where a cleverer one would save more. It has limits:**
 - A damaged line can pass for a good one. Nothing shows that a byte of its text or its number is
   wrong, so long as its length fits and its number rises.
 - Good lines can be set aside, such as fewer than eight between two stretches of damage, or between
@@ -144,10 +171,11 @@ such run, it takes the rest of the file, and `.cut` follows.
 - `FF FF` where a line should start still ends the program, even if damage put it there. What follows
   is listed as `.bytes`.
 - An embedded 65535, even in a good line, can be taken for the end marker, since it's `FF FF` too.
-  Take heron's `10 POKE 2,65535`, `20 CLS` and so on up to 200, and drop the byte of line 50's text.
-  Plain `list` shows lines 10 to 40. Salvage shows none of them: it invents a line 8207, ends the
-  program there, and leaves the rest in `.bytes`. In the same way, a file that's cut short can seem
-  whole: one that stops right after `POKE 65535` gets `.end`, and no note that it's cut short.
+  samples/poke.lst is heron's `10 POKE 2,65535`, `20 CLS` and so on up to 200, without the byte of
+  line 50's text. Plain `list` shows lines 10 to 40. Salvage shows none of them: it invents a line
+  8207, ends the program there, and leaves the rest in `.bytes`. In the same way, a file that's cut
+  short can seem whole: one that stops right after `POKE 65535` gets `.end`, and no note that it's
+  cut short.
 - Rows, whether `.damaged` or `.bytes`, get no notes on tricks. So salvage can show less than plain
   `list`, and it's worth reading both.
 
@@ -163,79 +191,49 @@ Damage then starts at offset 0, and ends as above. If that leaves it no bytes, i
 To salvage the rows that are left over after a false `.end`, tokenize them under `.dialect none`, and
 list the result with `--dialect`:
 
-    tmp/relist list --salvage worn.prg -o worn.lst
-    (echo .dialect none; grep '^\.bytes' worn.lst) | tmp/relist tokenize -o rest.prg
-    tmp/relist list --dialect heron rest.prg
+    tmp/relist tokenize samples/poke.lst -o tmp/poke.prg
+    tmp/relist list --salvage tmp/poke.prg -o tmp/poke.lst
+    (echo .dialect none; grep '^\.bytes' tmp/poke.lst) | tmp/relist tokenize -o tmp/rest.prg
+    tmp/relist list --dialect heron tmp/rest.prg
 
-For the heron program above, that shows lines 60 to 200. Lines 20 to 40 are too few to be a run, so
-they're set aside with line 50.
+That shows lines 60 to 200. Lines 20 to 40 are too few to be a run, so they're set aside with line 50.
 
 ## What's proved, and what's only tested
-The proofs cover the conversions and the label. How the command hands them its options and its input,
-and writes out their results, is only tested.
+`stet prove` proves these of the two conversions and the label, for every input:
+- **Any file comes back byte for byte from its listing,** with or without salvage, whatever pieces
+  either arrives in, and with no panic or hang. So does a labeled one, if its name has at most 800
+  bytes (src/round_trip.stet).
+- **A listing is lines of printable ASCII.** Notes and labels are comments, and a label keeps a
+  printable name exactly.
+- **No byte is expanded** between quotes, in a remark or in DATA that's stored as typed. A `22` inside
+  an embedded number or a two-byte keyword isn't a quote.
+- **A line's text is tokenized as src/syntax.stet says,** or else found to be wrong or too long.
+- **A listing is refused** if it has a CR that ends no line, or stops inside a `.bytes` row.
+- **A whole line is never taken for a cut one,** and plain `list` never holds one back.
+- **Each of salvage's guesses follows the rules above** (src/damage_rules.stet), which look at most
+  2321 bytes ahead, and find no damage in whole, rising lines with an end marker.
+- **Nothing piles up.** At most 4096 bytes are held between reads, and converting a line's body
+  allocates nothing.
+- **No index, shift or sum in relist's own code fails,** short of 2^63 bytes or steps.
 
-Proved, for every input:
-- **Any file comes back byte for byte from its listing,** however damaged it is, with or without
-  `--salvage` or `--dialect`, and whatever pieces the file and the listing arrive in. Neither
-  conversion fails, panics or runs forever on the way. See `file_comes_back` in src/round_trip.stet.
-  A listing whose line ends were changed to CR LF is only tested.
-- **A label is one printable comment, whatever the name,** and a name in printable ASCII is kept
-  exactly. The file still comes back from a labeled listing if the name has at most 800 bytes. See
-  src/label.stet, and `labeled_file_comes_back` in src/round_trip.stet. That it comes back with a
-  longer name is only tested.
-- **Salvage's guess at whether damage starts or ends at a place follows the rules above,** as
-  src/damage_rules.stet restates them. The guess depends only on the next 2321 bytes, and the rules
-  find no damage in a sound file: whole lines with rising numbers, and an end marker. That `list`
-  waits for those bytes, guesses at the right places and acts on the guess is only tested.
-- **A listing with a stray CR is never accepted,** wherever the CR is and whatever pieces the listing
-  arrives in. A CR is stray unless a line feed comes next or it's the last byte. See `restored` in
-  src/round_trip.stet. Which mistake is reported, and where, is only tested.
-- **A listing that stops inside a `.bytes` row is never accepted,** whatever pieces it arrives in.
-  That's one whose last line starts with `.bytes`, and ends in neither a line feed nor a CR. See
-  `restored` again. The message and its column are only tested, and so is that a CR will end the row.
-- **No byte between quotes is expanded.** In a line's text, a byte that has an odd number of quotes
-  before it is written as itself or in hex, and in hex if it's above 127. A quote's byte, `22`, doesn't
-  count as a quote inside an embedded number, or after the `FF` that starts a two-byte keyword.
-  Nothing is expanded in a remark or DATA either, but where those start and end is only tested.
-- **A listing has only printable ASCII and line feeds,** and a note can't be read as anything but a
-  comment.
-- **A line's text is tokenized as src/syntax.stet says.** The tokenizer finds a mistake just when the
-  text breaks those rules or takes more than 255 bytes. That such a mistake then stops `tokenize` is
-  only tested. So are the dialects' tables, which the rules share with the program: the keywords,
-  their bytes, and the places where a keyword or a number can start.
-- **A whole line is never taken for one that's cut short,** with or without salvage. Plain `list`
-  also never holds a line back once all its bytes have arrived. That the line is shown as text, and
-  not in a row of hex, is only tested.
-- **Nothing piles up from one read to the next.** A converter has a fixed size, at most 4096 bytes of
-  input are held over, and the output buffer is empty before each piece of input is converted.
-  Converting a line's body allocates nothing. The memory of the whole command is only measured, by
-  slow/memory.py, which the gate doesn't run.
-- **No index, shift or sum in this program's own code can fail,** apart from counts that would need
-  2^63 steps to overflow. `list` would also stop at a file of 2^63 bytes.
+The proofs rely on each dialect's tables agreeing with themselves about keywords, markers and quotes,
+which the build checks on every entry.
 
-Checked as the program is built, on every entry of each dialect's tables: that each keyword's
-spelling is read as that keyword, that only a marker starts a longer keyword or a number, and that
-quotes open and close strings. The proofs rely on this, and a dialect that fails it stops the build.
+These are only tested:
+- The command handles its options, input and output rightly, keeps up with its input, and never harms
+  that input or leaves half an output file.
+- The formats are the ones on this page. That covers each keyword's bytes, and where keywords,
+  numbers, remarks and DATA start and end, since the proofs take those from the program's own tables.
+- A listing is readable: signatures are recognized, whole lines are shown as text, and ordinary text
+  gets no escapes, though a last space does.
+- Each trick gets the right note, even in a line that's cut short.
+- A listing is the same whatever pieces the file arrives in.
+- Salvage waits for enough bytes, guesses at the right places, writes the right rows and notes, and
+  leaves a sound file's listing alone.
+- Every other kind of mistake, even one in a line's text, gets a listing refused. The right mistake is
+  reported, with the right message, line and column.
+- What an editor adds, such as CR LF, is ignored, and a last CR ends a row.
+- A label has the right name and hex, changes nothing else, and is left out for an unreadable input.
+  A file comes back from under a name of over 800 bytes.
 
-Only tested:
-- That the formats are the ones on this page, and stay so. src/keywords.tests pins the bytes of every
-  keyword. A plain tokenizer in src/model.tests, which uses those lists and none of the program's
-  code, is compared with every entry of the mode tables and with the listings of generated lines.
-- That a listing is readable, since one that was all in hex would come back too: a dialect's
-  signature is recognized, and ordinary typed text gets no escapes. Also that a space at the end of a
-  line gets one.
-- That each trick gets its note, even in a line that's cut short. Every byte is tried in code and in
-  each kind of text, and the screen in a backspace's note is compared with a plain model. So is whether
-  a line that's cut short could have been typed.
-- That a listing is the same whatever pieces the file arrives in, that a sound file lists the same
-  with salvage as without, and that damage gets the right notes and rows. src/worn_tapes.tests
-  compares whole listings with a plain model, for generated worn files and for tiny ones.
-- That mistakes other than a stray CR or an unfinished row, such as a tab in a line's text or a
-  misplaced `.end`, get a listing refused. Also what the error messages say, and that what an editor
-  adds, such as CR LF, is ignored. The rules for a CR are compared with a plain model, in short and
-  long lines and at the cuts between pieces.
-- That `--label` uses the name on the command line, gives the right hex for its other bytes, leaves
-  the rest of the listing as it was, and prints nothing for an input that can't be read at all.
-- The command itself: files that end at any byte and arrive a byte at a time, megabytes of noise,
-  output that keeps up with the input, that a failed run leaves its output file alone, and that no
-  run changes or removes its own input.
+The whole command's memory is only measured, by slow/memory.py, which the tests don't run.

@@ -107,16 +107,22 @@ test "--dialect lists a file with no lines as one stretch of damage" with scenar
   expect_listed_every_way(".dialect none\n.bytes 48 45 4C 4C 4F\n", "--dialect wren", expected)
 }
 
+const worn_sample: [u8] = embed "../samples/worn.lst"
+const poke_sample: [u8] = embed "../samples/poke.lst"
+
+test "README.md's worn sample is salvaged as it shows" with scenarios {
+  expect_listed_every_way(worn_sample.utf8_lossy(), "--salvage", worn_sample.utf8_lossy())
+}
+
 test "README.md's program with 65535 misleads salvage, and its rows can be salvaged"
     with scenarios {
   clears = List.filled_by(19, at => "{20 + 10 * at} CLS\n")
   (early, late) = (clears[..3].join(""), clears[4..].join(""))
-  text = ".dialect heron\n10 POKE 2,65535\n{early}.damaged 00 32 01\n{late}.end\n"
   with_tool(() => {
-    expect run_command("tokenize -o worn.prg", input: text) == CommandResult {}
-    expect run_command("list worn.prg").stdout.contains("\n10 POKE 2,65535\n{early}")
+    expect run_command("tokenize -o poke.prg", input: poke_sample) == CommandResult {}
+    expect run_command("list poke.prg").stdout.contains("\n10 POKE 2,65535\n{early}")
 
-    lines = run_command("list --salvage worn.prg").stdout.lines().map(line => copy line)
+    lines = run_command("list --salvage poke.prg").stdout.lines().map(line => copy line)
     expect lines.filter(line => line[0].is_digit() or line == ".end") == [`8207 ,{$0E}`, ".end"]
 
     rows = lines.filter(line => line.starts_with(".bytes")).join("\n")
