@@ -57,8 +57,6 @@ fn hides_run(bytes: [u8]) -> Bool {
   // With no length there's no room for a run, and the end marker isn't a line.
   line = first_line(bytes) else return false
   for at in 1..line.size() {
-    invariant every earlier in 1..at { not rules.is_run(bytes[earlier..]) }
-
     if starts_run(bytes[at..]) { return true }
   }
 

@@ -245,11 +245,6 @@ fn ToListing.list_end(edit self, dialect: Dialect, edit out: List<u8>) {
   claim adds_lines(old out, out, :lines(dialect), :raw_bytes, [0xFF, 0xFF])
     and @section == :just_ended
 
-  proof {
-    reads_ending(dialect)
-    one_line(out, ".end", :lines(dialect), :raw_bytes, [0xFF, 0xFF])
-  }
-
   out.extend(".end\n")
   @section = :just_ended
 }

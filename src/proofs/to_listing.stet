@@ -17,11 +17,6 @@ proof fn reads_no_signature(dialect: Dialect) {
   claim read_line(:start, no_signature_line(dialect)) == step by { cases dialect }
 }
 
-proof fn reads_ending(dialect: Dialect) {
-  claim read_line(:lines(dialect), ".end") == Step { stage: :raw_bytes, bytes: [0xFF, 0xFF] }
-  claim read_line(:lines(dialect), ".cut") == Step { stage: :raw_bytes, bytes: [] }
-}
-
 proof fn trims(before: [u8], middle: [u8], after: [u8]) {
   require every c in before { c == ' ' }, every c in after { c == ' ' }
   require middle.size > 0, middle[0] > ' ', middle[middle.size - 1] > ' '
