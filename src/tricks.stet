@@ -149,7 +149,7 @@ fn is_cut_line_untypable(
   not number.value.le_bytes().starts_with(body[end + 1..])
 }
 
-pub fn write_line_note(number: u16, note: Str, edit out: List<u8>) {
+fn write_line_note(number: u16, note: Str, edit out: List<u8>) {
   proved require is_printable(note) and note.size <= max_note_size
   claim adds_comments(old out, out)
 
