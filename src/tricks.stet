@@ -47,8 +47,7 @@ fn note_body(tables: Tables, lister: Lister, line: Line, edit out: List<u8>) {
   claim adds_comments(old out, out)
 
   modes = lister.modes[..line.body.size]
-  false_numbers = note_false_numbers(tables, line, modes, edit out)
-  note_byte_tricks(tables, line, modes, edit out)
+  false_numbers = note_bytes(tables, line, modes, edit out)
   if lister.final_mode.depth() > 0 and not line.is_cut {
     write_line_note(line.number, "it ends partway through a keyword or a number", edit out)
   }
@@ -68,43 +67,20 @@ fn note_body(tables: Tables, lister: Lister, line: Line, edit out: List<u8>) {
   }
 }
 
-// Notes each embedded number whose value isn't that of the digits before it, and returns how many
-// there are. This and the next are inline for the speed of files with notes on most lines.
-inline fn note_false_numbers(
-  tables: Tables,
-  line: Line,
-  modes: [Mode],
-  edit out: List<u8>,
-) -> Size {
-  proved require modes.size == line.body.size and are_possible(modes)
-  claim adds_comments(old out, out)
-
-  if tables.numbers != :shadowed { return 0 }
-  var count: Size = 0, next: Size = 0
-  while modes[next..].find(:word_high) is some(skipped) {
-    at = next + skipped
-    next = at + 1
-    value = line.body.load_le16(at - 1)
-    if numeral_on_screen(line.body[..at - 2], modes[..at - 2]) is some(shown)
-        and not reads_as(shown, value) {
-      note = "a number is shown as {shown.utf8_lossy()}, but its value is {value}"
-      write_line_note(line.number, note, edit out)
-      count += 1
-    }
-  }
-
-  count
-}
-
-inline fn note_byte_tricks(tables: Tables, line: Line, modes: [Mode], edit out: List<u8>) {
+// Notes each false number and then each kind of Trick, and returns how many numbers were false. One
+// inline pass finds both, for the speed of files with notes on most lines.
+inline fn note_bytes(tables: Tables, line: Line, modes: [Mode], edit out: List<u8>) -> Size {
   proved require modes.size == line.body.size and are_possible(modes)
   claim adds_comments(old out, out)
 
   var found = [false; Trick.all.size]
+  var false_numbers: Size = 0
   for at, byte in line.body {
-    if tables.role(modes[at], byte) == :opaque
-        and trick_of(tables, modes[at], byte) is some(trick) {
+    role = tables.role(modes[at], byte)
+    if role == :opaque and trick_of(tables, modes[at], byte) is some(trick) {
       found[Int(trick)] = true
+    } else if role == :word_number and tables.numbers == :shadowed {
+      if note_if_false(line, modes, at - 2, edit out) { false_numbers += 1 }
     }
   }
 
@@ -113,6 +89,22 @@ inline fn note_byte_tricks(tables: Tables, line: Line, modes: [Mode], edit out: 
     detail = if trick == :backspace { "|{screen_text(tables, line, modes)}|" } else { "" }
     write_line_note(line.number, trick.note + detail, edit out)
   }
+
+  false_numbers
+}
+
+// Notes the embedded number whose marker is at `at`, if its value isn't that of the digits before
+// it. Returns whether it did.
+inline fn note_if_false(line: Line, modes: [Mode], at: Int, edit out: List<u8>) -> Bool {
+  proved require modes.size == line.body.size and 0 <= at <= modes.size - 3
+  claim adds_comments(old out, out)
+
+  value = line.body.load_le16(at + 1)
+  shown = numeral_on_screen(line.body[..at], modes[..at]) else return false
+  if reads_as(shown, value) { return false }
+  note = "a number is shown as {shown.utf8_lossy()}, but its value is {value}"
+  write_line_note(line.number, note, edit out)
+  true
 }
 
 // Whether a line that's cut short gets the note on typing. It does if no lost bytes could have made
