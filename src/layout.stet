@@ -19,10 +19,11 @@ pub data Line { number: u16, body: [u8], is_cut: Bool } where body.size <= max_b
 
 pub inline fn starts_with_end_marker(bytes: [u8]) -> Bool { bytes.be16(0) == end_marker }
 
-// The header that the bytes start with. It's none if they stop in it, or start with the end marker.
-pub inline fn first_header(bytes: [u8]) -> Header? {
-  if bytes.size < line_header_size or starts_with_end_marker(bytes) { return none }
-  Header { number: bytes.load_be16(0), length: bytes[2] }
+// The header that starts at `at`. It's none if the bytes stop in it, or have the end marker there.
+pub inline fn header_at(bytes: [u8], at: Size) -> Header? {
+  if at > bytes.size - line_header_size { return none }
+  number = bytes.load_be16(at)
+  if number == end_marker { none } else { Header { number, length: bytes[at + 2] } }
 }
 
 // The size of the whole line, with its header.
@@ -30,7 +31,7 @@ pub inline fn Header.line_size(self) -> Size { line_header_size + Int(@length) }
 
 // The line that the bytes start with, if they start with a header.
 pub inline fn first_line(bytes: [u8]) -> Line? {
-  header = try first_header(bytes)
+  header = try header_at(bytes, 0)
   end = min(header.line_size(), bytes.size)
   Line {
     number: header.number,

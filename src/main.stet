@@ -32,22 +32,14 @@ ListOptions is cli.Cli { out as "-o --out FILE", dialect as "--dialect NAME" }
 TokenizeOptions is cli.Cli { out as "-o --out FILE" }
 
 // The file that's read, or none for standard input.
-fn Command.input(self) -> cli.File? {
+fn Command.input(self) -> Path? {
   match self {
-    :list(file, _) | :tokenize(file, _) => file?.file()
+    :list(file, _) | :tokenize(file, _) => file?.path()
   }
 }
 
 // A path that leads to the input, even if that's standard input.
-fn Command.input_path(self) -> Path { @input()?.path() else "/dev/stdin" }
-
-// The file that's written, or none for standard output.
-fn Command.output(self) -> Path? {
-  match self {
-    :list(_, options) => options.out?.path()
-    :tokenize(_, options) => options.out?.path()
-  }
-}
+fn Command.input_path(self) -> Path { @input() else "/dev/stdin" }
 
 type OutputIsInput {}
 type InputIsLeftover {}
@@ -66,12 +58,17 @@ fn is_leftover(input: Path) -> Bool {
   file_trees.is_unfinished(path.cut_last('/').1 else path)
 }
 
-fn convert<C: Converter + Plain>(command: Command, take converter: C, heading: [u8] = []) {
-  (input, output) = (command.input_path(), command.output())
+fn convert<C: Converter + Plain>(
+  take converter: C,
+  command: Command,
+  output: Path?,
+  heading: [u8] = [],
+) {
+  input = command.input_path()
   if would_change_input(input, output else "/dev/stdout") { fail OutputIsInput {} }
   if output is not none and is_leftover(input) { fail InputIsLeftover {} }
 
-  var reader = io.reader_or_stdin(command.input()?.path())
+  var reader = io.reader_or_stdin(command.input())
   io.save_or_print(output, write => streaming.convert(edit converter, edit reader, heading, write))
 }
 
@@ -84,11 +81,11 @@ fn label_of(file: cli.File?) -> List<u8> { label_line(file?.setting().exact_byte
 
 fn run(command: Command) {
   match command {
-    :list(_, options) => {
-      heading = if options.label { label_of(command.input()) } else { List<u8>() }
-      convert(command, ToListing(salvage_of(options)), heading)
+    :list(file, options) => {
+      heading = if options.label { label_of(file?.file()) } else { List<u8>() }
+      convert(ToListing(salvage_of(options)), command, options.out?.path(), heading)
     }
-    :tokenize(_, _) => convert(command, FromListing())
+    :tokenize(_, options) => convert(FromListing(), command, options.out?.path())
   }
 }
 

@@ -2,7 +2,7 @@
 // some place on: either all the rest of it, or at least `lookahead` bytes.
 import ./damage_rules as rules
 import ./layout {
-  end_marker_size, first_header, first_line, max_stored_line_size, starts_with_end_marker,
+  end_marker_size, first_line, header_at, max_stored_line_size, starts_with_end_marker,
 }
 
 const lines_per_run = 8
@@ -14,8 +14,8 @@ pub const lookahead = max_stored_line_size - 1 + lines_per_run * max_stored_line
 pub fn starts_damage(bytes: [u8], last_number: u16?) -> Bool {
   claim result == rules.is_damage(bytes, if last_number is some(last) { Int(last) } else { -1 })
 
-  line = first_line(bytes) else return false
   if starts_run(bytes) { return false }
+  line = first_line(bytes) else return false
   hides_run(bytes) or (not line.is_cut and line.is_out_of_order(last_number))
 }
 
@@ -38,9 +38,9 @@ fn starts_run(bytes: [u8]) -> Bool {
         rules.is_run(bytes) == rules.completes_run(bytes[at..], last, lines_per_run - count)
       }
 
-    rest = bytes[at..]
-    header = first_header(rest)
-      else return starts_with_end_marker(rest) and (count > 0 or rest.size == end_marker_size)
+    header = header_at(bytes, at)
+      else return starts_with_end_marker(bytes[at..])
+        and (count > 0 or bytes.size == end_marker_size)
     if header.number <= last { return false }
     at += header.line_size()
     if at > bytes.size { return false }
